@@ -1,0 +1,52 @@
+// What one griffin has eaten, what it still wants, and what that makes of it.
+import ./food { Food, Mixture }
+import ./growth { Age }
+
+pub data Diet { age: Age = 0, eaten: Food = Food {} }
+
+pub fn Diet.target(self) -> Food { growth.target_at(@age) }
+
+pub fn Diet.gap(self) -> Int { @eaten.gap_to(@target()) }
+
+pub fn Diet.gap_after(self, mixture: Mixture) -> Int {
+  @eaten.plus(mixture.bite()).gap_to(@target())
+}
+
+pub fn Diet.is_helped_by(self, mixture: Mixture) -> Bool {
+  // A griffin only ever overeats one ingredient for the sake of the other.
+  claim if result {
+    (mixture.seed > 0 and @eaten.seed < @target().seed)
+      or (mixture.meat > 0 and @eaten.meat < @target().meat)
+  }
+
+  // It never turns down a bite that it has room for.
+  claim if @eaten.seed + mixture.seed <= @target().seed
+      and @eaten.meat + mixture.meat <= @target().meat {
+    result
+  }
+
+  @gap_after(mixture) < @gap()
+}
+
+// Whether any mixture would help, even one that isn't being served.
+pub fn Diet.is_hungry(self) -> Bool { Mixture.all.any(mixture => @is_helped_by(mixture)) }
+
+pub table Build | title: Str {
+  noble         | "Noble"
+  winged        | "All wings"
+  haunched      | "All haunches"
+  stunted       | "Stunted"
+}
+
+// A half has thrived if it's had four fifths of what it needs.
+pub fn Diet.build(self) -> Build {
+  target = @target()
+  build_of(@eaten.seed * 5 >= target.seed * 4, @eaten.meat * 5 >= target.meat * 4)
+}
+
+table build_of(eagle_thrived: Bool, lion_thrived: Bool) -> Build {
+  true  | true  => :noble
+  true  | false => :winged
+  false | true  => :haunched
+  false | false => :stunted
+}
