@@ -1,0 +1,145 @@
+// All the food in the garden, whether it's in a dish or in a griffin. Other modules can only change
+// a Banquet through these methods, so its rules hold whatever they do.
+import ./choice
+import ./diet { Diet }
+import ./dish { Dish, Spot, full_bites }
+import ./food { Food, Mixture }
+import ./growth { full_grown }
+
+pub const seat_count = 20
+pub const max_dishes = 40
+
+// Each griffin has a seat, which passes to an egg when it leaves.
+pub type Seat = Int where 0 <= it < seat_count
+
+pub type Banquet {
+  pub readonly diets: List<Diet>,
+  pub readonly dishes: List<Dish> = [],
+  pub readonly served: Food = Food {},
+  pub readonly cleared: Food = Food {},
+  pub readonly flown: Food = Food {},
+  next_id: Int = 0,
+} where diets.size == seat_count
+  // Each unit that was served is in a dish or a griffin, was cleared away, or has flown off.
+  claim @served.seed
+    == @dishes.sum(dish => dish.seed())
+      + @diets.sum(diet => diet.eaten.seed)
+      + @cleared.seed
+      + @flown.seed
+  claim @served.meat
+    == @dishes.sum(dish => dish.meat())
+      + @diets.sum(diet => diet.eaten.meat)
+      + @cleared.meat
+      + @flown.meat
+  claim @dishes.size <= max_dishes
+
+pub fn Banquet.new() -> Banquet { Banquet { diets: List.filled(seat_count, Diet {}) } }
+
+// ## Dishes
+
+pub fn Banquet.dish(self, id: Int) -> Dish? { @dishes[try @position_of(id)] }
+
+fn Banquet.position_of(self, id: Int) -> Size? { @dishes.find_where(dish => dish.id == id) }
+
+// Sets out a full dish, and returns its id. If there are too many, the oldest is cleared first.
+pub fn Banquet.serve(edit self, mixture: Mixture, at: Spot) -> Int {
+  claim @dishes.last() == Dish { id: result, mixture, at }
+  claim @served.seed == old @served.seed + mixture.seed * full_bites
+  claim @served.meat == old @served.meat + mixture.meat * full_bites
+  claim identical(@diets, old @diets)
+
+  if @dishes.size == max_dishes { @clear_at(0) }
+  id = @next_id
+  @next_id += 1
+  @dishes.push(Dish { id, mixture, at })
+  @served = @served.plus(mixture.bite().times(full_bites))
+  id
+}
+
+pub fn Banquet.clear(edit self, id: Int) {
+  claim identical(@diets, old @diets)
+
+  if @position_of(id) is some(index) { @clear_at(index) }
+}
+
+fn Banquet.clear_at(edit self, index: Size) {
+  dish = @dishes.remove(index)
+  @cleared = @cleared.plus(dish.mixture.bite().times(dish.bites))
+}
+
+pub fn Banquet.move(edit self, id: Int, to: Spot) {
+  claim identical(@diets, old @diets)
+
+  if @position_of(id) is some(index) { @dishes[index].at = to }
+}
+
+pub fn Banquet.toggle_cover(edit self, id: Int) {
+  claim identical(@diets, old @diets)
+
+  if @position_of(id) is some(index) { @dishes[index].is_covered = not @dishes[index].is_covered }
+}
+
+// ## Griffins
+
+pub fn Banquet.choice(self, seat: Seat, eye: Spot) -> Dish? {
+  @dishes[try choice.choose(@diets[seat], eye, @dishes)]
+}
+
+// Takes one bite of the griffin's choice, if that's in reach, and says what it was. The caller
+// doesn't name a dish, so it can't feed a griffin against its will.
+pub fn Banquet.bite(edit self, seat: Seat, beak: Spot) -> Mixture? {
+  spec before = old @diets[seat]
+  spec menu = old @dishes
+
+  claim if result is some(mixture) {
+    any dish in menu {
+      dish.mixture == mixture
+        and dish.is_in_reach_of(beak)
+        and choice.is_best(dish, before, beak, menu)
+    }
+  }
+
+  // It swallows the whole mixture, and ends up closer to its target.
+  claim if result is some(mixture) {
+    @diets[seat].eaten.seed == before.eaten.seed + mixture.seed
+      and @diets[seat].eaten.meat == before.eaten.meat + mixture.meat
+      and @diets[seat].age == before.age
+      and @diets[seat].gap() < before.gap()
+  }
+
+  // It only goes without if nothing helps, or if the best dish is out of reach.
+  claim if result is none {
+    (every dish in menu { not choice.is_tempting(dish, before, beak) })
+      or (any dish in menu {
+        choice.is_best(dish, before, beak, menu) and not dish.is_in_reach_of(beak)
+      })
+  }
+
+  claim if result is none { identical(self, old self) }
+  claim every other in 0..seat_count { other == seat or @diets[other] == (old @diets)[other] }
+
+  index = try choice.choose(@diets[seat], beak, @dishes)
+  if not @dishes[index].is_in_reach_of(beak) { return none }
+
+  mixture = @dishes[index].mixture
+  @diets[seat].eaten = @diets[seat].eaten.plus(mixture.bite())
+  if @dishes[index].bites == 1 { _ = @dishes.remove(index) } else { @dishes[index].bites -= 1 }
+  mixture
+}
+
+// Gives a griffin a growth spurt, which raises its target.
+pub fn Banquet.grow(edit self, seat: Seat) {
+  claim @diets[seat].age == min(old @diets[seat].age + 1, full_grown)
+  claim every other in 0..seat_count { @diets[other].eaten == (old @diets)[other].eaten }
+
+  if @diets[seat].age < full_grown { @diets[seat].age += 1 }
+}
+
+// A griffin flies off with all that it has eaten, and an egg takes its seat.
+pub fn Banquet.release(edit self, seat: Seat) {
+  claim @diets[seat] == Diet {}
+  claim every other in 0..seat_count { other == seat or @diets[other] == (old @diets)[other] }
+
+  @flown = @flown.plus(@diets[seat].eaten)
+  @diets[seat] = Diet {}
+}

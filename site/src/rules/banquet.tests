@@ -1,0 +1,56 @@
+const here = Spot { x: 0, y: 0 }
+
+fn with_griffin_aged(age: Int) -> Banquet {
+  var banquet = Banquet()
+  for _ in 0..age { banquet.grow(0) }
+  banquet
+}
+
+test "a griffin won't bite the dish at its feet while it can see a better one" {
+  var banquet = with_griffin_aged(1)
+  _ = banquet.serve(:pie, here)
+  venison = banquet.serve(:venison, Spot { x: 300, y: 0 })
+  expect banquet.bite(0, here) is none
+
+  banquet.toggle_cover(venison)
+  expect banquet.bite(0, here) == :pie
+
+  banquet.toggle_cover(venison)
+  banquet.move(venison, Spot { x: 101, y: 0 })
+  expect banquet.bite(0, here) is none
+
+  banquet.move(venison, Spot { x: 100, y: 0 })
+  expect banquet.bite(0, here) == :venison
+}
+
+test "of several griffins that want the last bite, only one gets it" {
+  var banquet = Banquet(), bites = 0
+  for seat in 0..seat_count { banquet.grow(seat) }
+  _ = banquet.serve(:sausage, here)
+  for _ in 0..3 {
+    for seat in 0..seat_count {
+      if banquet.bite(seat, here) is not none { bites += 1 }
+    }
+  }
+
+  expect bites == 48 and banquet.dishes.is_empty()
+}
+
+test "what's cleared and what flies away stay in the accounts" {
+  var banquet = with_griffin_aged(1)
+  stew = banquet.serve(:stew, here)
+  _ = banquet.bite(0, here)
+  banquet.clear(stew)
+  banquet.release(0)
+  expect banquet.served == Food { seed: 96, meat: 192 }
+  expect banquet.cleared == Food { seed: 94, meat: 188 }
+  expect banquet.flown == Food { seed: 2, meat: 4 }
+}
+
+test "one dish too many clears the oldest" {
+  var banquet = Banquet()
+  oldest = banquet.serve(:millet, here)
+  for _ in 0..max_dishes { _ = banquet.serve(:pie, here) }
+  expect banquet.dish(oldest) is none
+  expect banquet.cleared == Food { seed: 288, meat: 0 }
+}
