@@ -1,0 +1,54 @@
+// Helpers for the tests that look at the picture.
+import shading { Vec2 }
+import test_tabs { BrowserTab, TestColor, css, open_blank_tab, wait }
+
+pub fn garden() -> Text { css("#garden") }
+
+pub fn open_garden() -> BrowserTab {
+  tab = open_blank_tab()
+  tab.add_gpu()
+  tab.resize(1000, 620)
+  tab.visit("/")
+  tab.set_gpu_drawing(false)
+  tab.set_frame_rate(10)
+  redraw(tab)
+  tab
+}
+
+// Drawing in software is slow, so it's off until a test is about to look.
+pub fn redraw(tab: BrowserTab) {
+  tab.set_gpu_drawing(true)
+  wait(200ms)
+  tab.set_gpu_drawing(false)
+}
+
+// Where a place in the garden should be on the canvas, when the whole garden is in view.
+pub fn pixel_of(tab: BrowserTab, at: Vec2) -> (F64, F64) {
+  box = tab.bounding_box(garden())
+  scale = min(box.width / 166.0, box.height / 126.0)
+  (box.width / 2.0 + F64(at.x) * scale, box.height / 2.0 + F64(at.y + 11) * scale)
+}
+
+pub fn color_at(tab: BrowserTab, at: Vec2) -> TestColor {
+  (x, y) = pixel_of(tab, at)
+  tab.color_at(garden(), x, y)
+}
+
+pub type Hue = dark | pale | gray | red | gold | green | blue
+
+pub fn hue_of(color: TestColor) -> Hue {
+  TestColor { r, g, b, .. } = color
+  (least, most) = (min(r, min(g, b)), max(r, max(g, b)))
+  if most < 50 { return :dark }
+  if least * 10 > most * 6 {
+    return if least > 150 { :pale } else { :gray }
+  }
+
+  if most == r {
+    return if g * 100 > r * 55 { :gold } else { :red }
+  }
+
+  if most == g { :green } else { :blue }
+}
+
+pub fn hue_at(tab: BrowserTab, at: Vec2) -> Hue { hue_of(color_at(tab, at)) }
