@@ -1,6 +1,8 @@
 // The time of day, which colors everything so that the parts look like one place.
 import math { tau }
-import shading { Rgb, cos, rgb, smoothstep, white }
+import shading { Rgb, cos, rgb, smoothstep, srgb, white }
+
+pub const flame = srgb(0xffc670)
 
 const day_seconds = 240.0
 

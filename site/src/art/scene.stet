@@ -5,6 +5,7 @@ import shading { Camera2d, Rgb, Vec2, black }
 import ./ground
 import ./light { Light }
 import ./paint { Paint }
+import ./palace
 
 pub fn draw(canvas: HTMLCanvasElement, camera: Camera2d, seconds: F64) {
   frame = Frame.new(canvas)
@@ -18,5 +19,5 @@ pub fn draw(canvas: HTMLCanvasElement, camera: Camera2d, seconds: F64) {
 fn backdrop(at: Vec2, light: Light, pixel_size: F32) -> Rgb {
   var paint = Paint(pixel_size)
   ground.paint_ground(edit paint, at, light.time)
-  paint.under(light.on_scenery()).rgb()
+  palace.behind(paint.under(light.on_scenery()).rgb(), at, light, pixel_size)
 }
