@@ -3,7 +3,7 @@ import browser
 import gpu
 import graphics
 import shading { vec2 }
-import ./art/scene
+import ./art/scene { Scene }
 import ./ui/camera { Camera }
 
 var screen: HTMLCanvasElement? = none
@@ -25,6 +25,7 @@ task find_gpu {
 task play {
   run while @has_gpu == true and @screen is some(canvas)
 
+  scene = Scene()
   var camera = Camera()
   loop {
     now = await Window.next_frame()

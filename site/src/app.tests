@@ -1,5 +1,5 @@
 import test_tabs { open_tab, wait }
-import ./looking { color_at, hue_at, open_garden }
+import ./looking { color_at, hue_at, open_garden, redraw }
 
 with test_tabs
 
@@ -17,6 +17,29 @@ test "the palace has a blue dome, pale walls and a sky behind it" {
   expect hue_at(tab, vec2(-2, -67)) == :blue and color_at(tab, vec2(-2, -67)).r < 80
   expect hue_at(tab, vec2(42.5, -53)) == :pale
   expect hue_at(tab, vec2(22, -73)) is :blue
+}
+
+test "nests, trees and the fountain stand in their places" {
+  set_time_limit(2m)
+  tab = open_garden()
+  nest = color_at(tab, vec2(-44, -23.5))
+  expect nest.r > nest.g > nest.b
+  expect hue_at(tab, vec2(-52.5, -52)) == :green
+  expect hue_at(tab, vec2(0, -0.5)) == :pale
+}
+
+test "at night the lawns are dark, and the lanterns and the palace are lit" {
+  set_time_limit(3m)
+  tab = open_garden()
+  (lawn, by_lantern, door) = (vec2(-30, -40), vec2(76.5, 39.5), vec2(0, -53))
+  (lawn_by_day, lantern_by_day) = (color_at(tab, lawn), color_at(tab, by_lantern))
+  expect hue_at(tab, door) != :gold
+
+  wait(100s)
+  redraw(tab)
+  expect color_at(tab, lawn).g < lawn_by_day.g * 2 / 3
+  expect color_at(tab, by_lantern).r > lantern_by_day.r
+  expect hue_at(tab, door) == :gold
 }
 
 test "a browser with no GPU is told so" {

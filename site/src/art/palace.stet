@@ -62,8 +62,10 @@ fn star(at: Vec2, time: F32) -> F32 {
 
 fn paint_palace(edit paint: Paint, at: Vec2, light: Light) {
   // The night's own tint is divided out, so that the rooms shine through it.
-  rooms =
-    gloom.mix(flame / light.on_scenery() * (0.6 + noise(vec2(at.x, light.time)) * 0.3), light.night)
+  rooms = gloom.mix(
+    flame / light.on_scenery() * (0.8 + noise(vec2(at.x, light.time)) * 0.3),
+    saturate(light.night * 3),
+  )
   paint_wall(edit paint, at, 9999, 7.5)
   paint_arch(edit paint, vec2(repeat(at.x, 5.2), at.y), 1.6, 5, rooms)
 

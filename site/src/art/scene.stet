@@ -1,19 +1,44 @@
 // Draws the whole picture, from the ground up.
 import browser
-import graphics { Frame }
-import shading { Camera2d, Rgb, Vec2, black }
+import gpu
+import graphics { Frame, RenderPass }
+import shading { Camera2d, Quad, Rgb, Vec2, black }
 import ./ground
 import ./light { Light }
 import ./paint { Paint }
 import ./palace
+import ./props { Prop }
 
-pub fn draw(canvas: HTMLCanvasElement, camera: Camera2d, seconds: F64) {
+// These never move, so they're sent to the GPU once.
+pub type Scene { props: gpu.Buffer<Prop>, lanterns: gpu.Buffer<Prop> }
+
+pub fn Scene.new() -> Scene {
+  Scene { props: gpu.Buffer.of(props.all()), lanterns: gpu.Buffer.of(props.lanterns()) }
+}
+
+pub fn Scene.draw(self, canvas: HTMLCanvasElement, camera: Camera2d, seconds: F64) {
   frame = Frame.new(canvas)
   (light, pixel_size) = (Light.at(seconds), camera.size.y / F32(frame.height))
   frame.render_to_screen(black, (edit pass) => {
     pass.camera = camera
-    pass.fill(pixel => backdrop(pixel.position_2d(), light, pixel_size))
+    @draw_scenery(edit pass, light, pixel_size)
   })
+}
+
+fn Scene.draw_scenery(self, edit pass: RenderPass, light: Light, pixel_size: F32) {
+  pass.fill(pixel => backdrop(pixel.position_2d(), light, pixel_size))
+  pass.draw_quads(
+    @props,
+    :premultiplied,
+    prop => prop.quad(),
+    (pixel, prop) => prop.color_at(pixel.position_2d(), light, pixel_size),
+  )
+  pass.draw_quads(
+    @lanterns,
+    :add,
+    lantern => Quad.square(lantern.at, props.glow_radius),
+    (pixel, lantern) => lantern.glow_at(pixel.position_2d(), light),
+  )
 }
 
 fn backdrop(at: Vec2, light: Light, pixel_size: F32) -> Rgb {
