@@ -20,11 +20,14 @@ pub fn lawn_center(lawn: Lawn) -> Vec2 {
 }
 
 // The nearest place that's at least `margin` from both the garden's edge and the pool.
-pub fn dry_ground(at: Vec2, margin: F32) -> Vec2 {
+fn dry_ground(at: Vec2, margin: F32) -> Vec2 {
   inside = at.min(half_size - margin).max((half_size - margin) * -1)
   if inside.length() >= pool_radius + margin { return inside }
   (inside.normalize() else vec2(0, 1)) * (pool_radius + margin)
 }
+
+// A dish needs room round it for the griffins to stand.
+pub fn spot_for_dish(wanted: Vec2) -> Spot { to_spot(dry_ground(wanted, 6)) }
 
 pub fn to_spot(at: Vec2) -> Spot {
   inches = (at * inches_per_unit).map(F32.round)

@@ -1,5 +1,5 @@
 // What one griffin has eaten, what it still wants, and what that makes of it.
-import ./food { Food, Mixture }
+import ./food { Food, Mixture, bite_units }
 import ./growth { Age }
 
 pub data Diet { age: Age = 0, eaten: Food = Food {} }
@@ -28,8 +28,10 @@ pub fn Diet.is_helped_by(self, mixture: Mixture) -> Bool {
   @gap_after(mixture) < @gap()
 }
 
-// Whether any mixture would help, even one that isn't being served.
-pub fn Diet.is_hungry(self) -> Bool { Mixture.all.any(mixture => @is_helped_by(mixture)) }
+// Whether either half is short of a whole bite.
+pub fn Diet.is_hungry(self) -> Bool {
+  @eaten.seed + bite_units <= @target().seed or @eaten.meat + bite_units <= @target().meat
+}
 
 pub table Build | title: Str {
   noble         | "Noble"

@@ -1,0 +1,107 @@
+// One griffin's life, from its egg to the day that it flies away. What it eats is up to the rules,
+// and this only takes it there.
+import math { tau }
+import shading { Vec2, direction, vec2 }
+import ../rules/banquet { Banquet, Seat, seat_count }
+import ../rules/dish { Dish }
+import ../rules/food { Food }
+import ../rules/growth { full_grown }
+import ./flight { Flight }
+import ./layout { lawn_count }
+
+pub const flock_size = seat_count / lawn_count
+pub const egg_seconds: F32 = 6
+pub const spurt_seconds: F32 = 14
+pub const chew_seconds: F32 = 0.55
+const search_seconds: F32 = 4
+const youth_seconds: F32 = spurt_seconds * full_grown
+const farewell_seconds: F32 = 6
+
+pub type Doing = in_egg | fetching(Dish) | eating(Dish) | searching | resting | leaving
+
+// `lived` counts seconds from hatching, so it's negative in the egg. `history` is what it had eaten
+// in all after each bite. `chewing` and `patience` are seconds that count down.
+pub type Griffin {
+  pub readonly seat: Seat,
+  pub readonly flight: Flight,
+  pub readonly lived: F32,
+  pub readonly doing: Doing = :in_egg,
+  pub readonly history: List<Food> = [Food {}],
+  pub readonly chewing: F32 = 0,
+  patience: F32 = 0,
+}
+
+pub fn Griffin.new(seat: Seat, hatches_in: F32) -> Griffin {
+  in_nest = nest_of(seat) + direction(bearing_of(seat)) * vec2(2.9, 1.2) + vec2(0, 0.7)
+  Griffin { seat, flight: Flight(in_nest, bearing_of(seat) * 2), lived: -hatches_in }
+}
+
+fn nest_of(seat: Seat) -> Vec2 { layout.lawn_center(seat / flock_size) }
+
+// A flock spaces itself evenly round a nest or a dish, and each flock is turned a little further.
+fn bearing_of(seat: Seat) -> F32 {
+  F32(seat % flock_size) * tau / flock_size + F32(seat / flock_size) * tau / 10
+}
+
+pub fn Griffin.is_gone(self) -> Bool { @lived >= youth_seconds + farewell_seconds }
+
+pub fn Griffin.step(edit self, edit banquet: Banquet, seconds: F32) {
+  @lived += seconds
+  @chewing = max(@chewing - seconds, 0)
+  if @lived < 0 { return }
+  if @lived >= youth_seconds { return @leave(seconds) }
+
+  if @lived >= F32(banquet.diets[@seat].age) * spurt_seconds {
+    banquet.grow(@seat)
+    @patience = search_seconds
+  }
+
+  if @doing is :eating(dish) and @chewing > 0 {
+    @approach(dish, seconds)
+  } else if banquet.choice(@seat, layout.to_spot(@flight.at)) is some(dish) {
+    @fetch(dish, edit banquet, seconds)
+  } else if @patience > 0 and banquet.diets[@seat].is_hungry() {
+    @search(seconds)
+  } else {
+    @rest(seconds)
+  }
+}
+
+fn Griffin.fetch(edit self, dish: Dish, edit banquet: Banquet, seconds: F32) {
+  @doing = :fetching(dish)
+  if @flight.has_reached(@place_at(dish))
+      and banquet.bite(@seat, layout.to_spot(@flight.at)) is not none {
+    (@doing, @chewing) = (:eating(dish), chew_seconds)
+    @history.push(banquet.diets[@seat].eaten)
+  }
+
+  @approach(dish, seconds)
+}
+
+fn Griffin.approach(edit self, dish: Dish, seconds: F32) {
+  @flight.steer(@place_at(dish), layout.from_spot(dish.at), seconds)
+}
+
+fn Griffin.place_at(self, dish: Dish) -> Vec2 {
+  layout.from_spot(dish.at) + direction(bearing_of(@seat)) * vec2(5.8, 3.4) + vec2(0, 0.8)
+}
+
+// It circles its own lawn, in case there's a dish just out of sight.
+fn Griffin.search(edit self, seconds: F32) {
+  @doing = :searching
+  @patience -= seconds
+  ahead = nest_of(@seat) + direction(@lived * 1.3) * vec2(20, 13) + direction(bearing_of(@seat)) * 3
+  @flight.steer(ahead, ahead, seconds)
+}
+
+fn Griffin.rest(edit self, seconds: F32) {
+  @doing = :resting
+  nest = nest_of(@seat)
+  @flight.steer(nest + direction(bearing_of(@seat)) * vec2(12, 7.5) + vec2(0, 2), nest, seconds)
+}
+
+fn Griffin.leave(edit self, seconds: F32) {
+  @doing = :leaving
+  over_the_palace = vec2(nest_of(@seat).x * -0.6, -73) + direction(bearing_of(@seat)) * vec2(8, 1)
+  @flight.steer(over_the_palace, over_the_palace, seconds)
+}

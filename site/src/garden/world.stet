@@ -1,0 +1,54 @@
+// Everything that changes in the garden. None of it is on the GPU, so tests can run it by itself.
+import shading { Vec2 }
+import ../rules/banquet { Banquet, Seat, seat_count }
+import ../rules/food { Mixture }
+import ./griffin { Griffin, egg_seconds, flock_size }
+import ./layout
+
+// The flocks hatch in turn, so there's always one at each stage of life.
+const seconds_between_flocks: F32 = 45
+const seconds_between_siblings: F32 = 0.22
+
+pub type World {
+  pub readonly banquet: Banquet,
+  pub readonly griffins: List<Griffin>,
+  pub readonly time: F64 = 0.0,
+}
+
+// A garden with only eggs in it.
+pub fn World.new() -> World {
+  griffins = List.filled_by(seat_count, seat => {
+    (flock, sibling) = (F32(seat / flock_size), F32(seat % flock_size))
+    Griffin(seat, flock * seconds_between_flocks + sibling * seconds_between_siblings)
+  })
+
+  World { banquet: Banquet(), griffins }
+}
+
+// ## Time
+
+const longest_step: F32 = 0.05
+
+pub fn World.run(edit self, seconds: F32) {
+  steps = (seconds / longest_step).ceil().to_int_clamped()
+  for _ in 0..steps { @step(seconds / F32(steps)) }
+}
+
+fn World.step(edit self, seconds: F32) {
+  @time += seconds
+  for seat in 0..seat_count {
+    @griffins[seat].step(edit @banquet, seconds)
+    if @griffins[seat].is_gone() { @replace_with_egg(seat) }
+  }
+}
+
+fn World.replace_with_egg(edit self, seat: Seat) {
+  @banquet.release(seat)
+  @griffins[seat] = Griffin(seat, egg_seconds)
+}
+
+// ## What the player can do
+
+pub fn World.serve(edit self, mixture: Mixture, at: Vec2) {
+  _ = @banquet.serve(mixture, layout.spot_for_dish(at))
+}
