@@ -11,7 +11,7 @@ import ./layout { lawn_count }
 
 pub const flock_size = seat_count / lawn_count
 pub const egg_seconds: F32 = 6
-pub const spurt_seconds: F32 = 14
+pub const spurt_seconds: F32 = 12
 pub const chew_seconds: F32 = 0.55
 const search_seconds: F32 = 4
 const youth_seconds: F32 = spurt_seconds * full_grown

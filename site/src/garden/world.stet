@@ -3,26 +3,37 @@ import shading { Vec2 }
 import ../rules/banquet { Banquet, Seat, seat_count }
 import ../rules/food { Mixture }
 import ./griffin { Griffin, egg_seconds, flock_size }
+import ./kitchen { Kitchen, Menu }
 import ./layout
 
 // The flocks hatch in turn, so there's always one at each stage of life.
-const seconds_between_flocks: F32 = 45
+const seconds_between_flocks: F32 = 39
 const seconds_between_siblings: F32 = 0.22
+const head_start_seconds: F32 = 135
 
 pub type World {
   pub readonly banquet: Banquet,
   pub readonly griffins: List<Griffin>,
+  pub readonly kitchen: Kitchen,
   pub readonly time: F64 = 0.0,
 }
 
 // A garden with only eggs in it.
-pub fn World.new() -> World {
+pub fn World.new(menu: Menu, seed: Int = 1) -> World {
   griffins = List.filled_by(seat_count, seat => {
     (flock, sibling) = (F32(seat / flock_size), F32(seat % flock_size))
     Griffin(seat, flock * seconds_between_flocks + sibling * seconds_between_siblings)
   })
 
-  World { banquet: Banquet(), griffins }
+  World { banquet: Banquet(), griffins, kitchen: Kitchen(menu, seed) }
+}
+
+// A garden that has been living for a while, as a visitor first finds it.
+pub fn World.under_way() -> World {
+  var world = World(:whim)
+  world.time = -F64(head_start_seconds)
+  world.run(head_start_seconds)
+  world
 }
 
 // ## Time
@@ -36,6 +47,7 @@ pub fn World.run(edit self, seconds: F32) {
 
 fn World.step(edit self, seconds: F32) {
   @time += seconds
+  @kitchen.step(edit @banquet, seconds)
   for seat in 0..seat_count {
     @griffins[seat].step(edit @banquet, seconds)
     if @griffins[seat].is_gone() { @replace_with_egg(seat) }
@@ -52,3 +64,5 @@ fn World.replace_with_egg(edit self, seat: Seat) {
 pub fn World.serve(edit self, mixture: Mixture, at: Vec2) {
   _ = @banquet.serve(mixture, layout.spot_for_dish(at))
 }
+
+pub fn World.change_menu(edit self, menu: Menu) { @kitchen.change_menu(menu, edit @banquet) }

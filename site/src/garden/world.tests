@@ -1,16 +1,17 @@
 import shading { vec2 }
+import ../rules/diet { Diet }
 import ../rules/food { Food }
 
 // Seat 0's nest is at (-39, -23.5), and its flock is the first to hatch.
 fn world_with(dishes: [(Mixture, Vec2)]) -> World {
-  var world = World()
+  var world = World(:closed)
   for (mixture, at) in dishes { world.serve(mixture, at) }
   world
 }
 
 test "a whole flock commutes between two dishes, and then goes home to rest" {
   var world = world_with([(:millet, vec2(-55, -30)), (:venison, vec2(-25, -15))])
-  world.run(13)
+  world.run(11.5)
   for seat in 0..flock_size {
     // The fourth bite is a tie, so it stays at the venison.
     expect world.griffins[seat].history.map(food => (food.seed, food.meat))
@@ -27,13 +28,13 @@ test "a hungry griffin searches, and gives up if the only dish is across the gar
   world.run(2)
   expect world.griffins[0].doing == :searching
 
-  world.run(10)
+  world.run(9)
   expect world.griffins[0].doing == :resting and world.banquet.diets[0].eaten == Food {}
 }
 
 test "searching finds a dish that can't be seen from the nest" {
   var world = world_with([(:venison, vec2(-39, 29))])
-  world.run(13)
+  world.run(11.5)
   expect world.banquet.diets[0].eaten == Food { meat: 24 }
 }
 
@@ -42,10 +43,27 @@ test "a griffin grows up, flies away with what it ate, and leaves an egg" {
   world.run(15)
   expect world.banquet.diets[0].age == 2
 
-  world.run(155)
+  world.run(131)
   expect world.griffins[0].doing == :leaving and world.banquet.diets[0].age == 12
 
   world.run(7)
   expect world.griffins[0].doing == :in_egg
   expect world.banquet.flown == Food { seed: 144, meat: 144 }
+}
+
+fn flock_raised_on(menu: Menu) -> List<Diet> {
+  var world = World(menu)
+  world.run(144)
+  world.banquet.diets[..flock_size]
+}
+
+test "a flock that can mix two pure foods ends within half a bite of its target" {
+  for diet in flock_raised_on(:pure) {
+    expect 213 <= diet.eaten.seed <= 219 and 213 <= diet.eaten.meat <= 219
+  }
+}
+
+test "a poor menu makes a flock overeat one ingredient, and still go short of the other" {
+  for diet in flock_raised_on(:pilaf) { expect diet.eaten == Food { seed: 260, meat: 130 } }
+  for diet in flock_raised_on(:stew) { expect diet.eaten == Food { seed: 130, meat: 260 } }
 }

@@ -1,0 +1,96 @@
+// The palace kitchen, which keeps two dishes on each lawn so that the garden lives by itself.
+import math { tau }
+import random { Rng }
+import shading { Vec2, direction, vec2 }
+import ../rules/banquet { Banquet }
+import ../rules/food { Mixture }
+import ./layout { lawn_count }
+
+const seconds_between_dishes: F32 = 0.4
+
+pub table Menu | title: Str {
+  whim         | "The cook's whim"
+  pure         | "Millet and venison"
+  pilaf        | "Nothing but pilaf"
+  pie          | "Nothing but pie"
+  stew         | "Nothing but stew"
+  closed       | "Nothing at all"
+}
+
+// The dishes for the two ends of a lawn.
+pub type Pair = (Mixture, Mixture)
+
+// The cook goes round these in turn. Every other pair is a poor one, which no griffin can mix to
+// suit itself.
+data Whim { pair: Pair, seconds: F32 }
+
+const whims = [
+  Whim { pair: (:millet, :venison), seconds: 190 },
+  Whim { pair: (:millet, :seed_cake), seconds: 50 },
+  Whim { pair: (:seed_cake, :sausage), seconds: 100 },
+  Whim { pair: (:stew, :venison), seconds: 55 },
+]
+
+// Each lawn has two places, and `dishes` has the id of the dish that was last served in each.
+pub type Kitchen {
+  pub readonly menu: Menu,
+  whim: Int = 0,
+  dishes: List<Int?> = List.filled(lawn_count * 2, none),
+  until_dish: F32 = 0,
+  until_whim: F32 = whims[0].seconds,
+  rng: Rng,
+}
+
+pub fn Kitchen.new(menu: Menu, seed: Int) -> Kitchen { Kitchen { menu, rng: random.new(seed) } }
+
+pub fn Kitchen.serving(self) -> Pair? {
+  match @menu {
+    :whim => whims[@whim].pair
+    :pure => (:millet, :venison)
+    :pilaf => (:pilaf, :pilaf)
+    :pie => (:pie, :pie)
+    :stew => (:stew, :stew)
+    :closed => none
+  }
+}
+
+pub fn Kitchen.change_menu(edit self, menu: Menu, edit banquet: Banquet) {
+  @menu = menu
+  @clear_own_dishes(edit banquet)
+}
+
+fn Kitchen.clear_own_dishes(self, edit banquet: Banquet) {
+  for served in @dishes {
+    if served is some(id) { banquet.clear(id) }
+  }
+}
+
+pub fn Kitchen.step(edit self, edit banquet: Banquet, seconds: F32) {
+  if @menu == :whim { @until_whim -= seconds }
+  if @until_whim <= 0 {
+    @whim = (@whim + 1) % whims.size
+    @until_whim = whims[@whim].seconds
+    @clear_own_dishes(edit banquet)
+  }
+
+  @until_dish -= seconds
+  if @until_dish <= 0 {
+    @until_dish = seconds_between_dishes
+    @replace_a_dish(edit banquet)
+  }
+}
+
+fn Kitchen.replace_a_dish(edit self, edit banquet: Banquet) {
+  place = @dishes.find_where(served => not (served is some(id) and banquet.dish(id) is not none))
+    else return
+  pair = @serving() else return
+  mixture = if place % 2 == 0 { pair.0 } else { pair.1 }
+  at = @somewhere_near(place)
+  @dishes[place] = banquet.serve(mixture, layout.spot_for_dish(at))
+}
+
+// A lawn's two places are at its opposite ends.
+fn Kitchen.somewhere_near(edit self, place: Int) -> Vec2 {
+  bearing = F32(place % 2) * tau / 2 + F32(@rng.float() - 0.5) * 2
+  layout.lawn_center(place / 2) - direction(bearing) * vec2(22, 15)
+}
