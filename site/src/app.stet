@@ -5,6 +5,7 @@ import graphics
 import shading { vec2 }
 import ./art/scene { Scene }
 import ./ui/camera { Camera }
+import ./ui/game
 
 var screen: HTMLCanvasElement? = none
 var has_gpu: Bool? = none
@@ -26,12 +27,14 @@ task play {
   run while @has_gpu == true and @screen is some(canvas)
 
   scene = Scene()
-  var camera = Camera()
+  var camera = Camera(), last_frame = await Window.next_frame()
   loop {
     now = await Window.next_frame()
+    game.advance((now - last_frame) / 1000.0)
+    last_frame = now
     graphics.resize_to_display(canvas)
     camera.resize(vec2(F32(canvas.client_width), F32(canvas.client_height)))
-    scene.draw(canvas, camera.shown(), now / 1000.0)
+    scene.draw(canvas, camera.shown(), game.world)
   }
 }
 

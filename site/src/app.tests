@@ -1,5 +1,7 @@
 import test_tabs { open_tab, wait }
-import ./looking { color_at, hue_at, open_garden, redraw }
+import ./garden/layout
+import ./garden/world { World }
+import ./looking { Hue, color_at, hue_at, open_garden, redraw }
 
 with test_tabs
 
@@ -26,6 +28,20 @@ test "nests, trees and the fountain stand in their places" {
   expect nest.r > nest.g > nest.b
   expect hue_at(tab, vec2(-52.5, -52)) == :green
   expect hue_at(tab, vec2(0, -0.5)) == :pale
+}
+
+test "each dish that no griffin is near shows its mixture's color" {
+  set_time_limit(2m)
+  (tab, world) = (open_garden(), World.under_way())
+  var hues = Set<Hue>()
+  for dish in world.banquet.dishes {
+    at = layout.from_spot(dish.at)
+    if world.griffins.any(griffin => (griffin.flight.feet() - at).length() < 9) { continue }
+    expect hue_at(tab, at - vec2(0, 0.4)) == (if dish.mixture == :millet { :gold } else { :red })
+    hues.add(hue_at(tab, at - vec2(0, 0.4)))
+  }
+
+  expect hues.size == 2
 }
 
 test "at night the lawns are dark, and the lanterns and the palace are lit" {

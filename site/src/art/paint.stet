@@ -1,10 +1,13 @@
 // Everything is painted as in a manuscript, in flat layers of color with lines of ink round them.
-import shading { Rgb, Rgba, saturate, srgb, transparent }
+import shading { Rgb, Rgba, saturate, smoothstep, srgb, transparent }
 
 pub const ink = srgb(0x1c1226)
 pub const gold = srgb(0xffc233)
 pub const red = srgb(0xe8323f)
 pub const ivory = srgb(0xfff4dc)
+
+// The color of a mixture, from red for all meat to gold for all seed.
+pub fn tint(seed_share: F32) -> Rgb { red.mix(gold, smoothstep(0.1, 1, seed_share)) }
 
 // The layers that have been laid on one pixel so far, as a premultiplied color. `pixel_size` and
 // `line` are in the units of the shapes.

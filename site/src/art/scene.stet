@@ -3,6 +3,8 @@ import browser
 import gpu
 import graphics { Frame, RenderPass }
 import shading { Camera2d, Quad, Rgb, Vec2, black }
+import ../garden/world { World }
+import ./bowls { Bowl }
 import ./ground
 import ./light { Light }
 import ./paint { Paint }
@@ -16,12 +18,13 @@ pub fn Scene.new() -> Scene {
   Scene { props: gpu.Buffer.of(props.all()), lanterns: gpu.Buffer.of(props.lanterns()) }
 }
 
-pub fn Scene.draw(self, canvas: HTMLCanvasElement, camera: Camera2d, seconds: F64) {
+pub fn Scene.draw(self, canvas: HTMLCanvasElement, camera: Camera2d, world: World) {
   frame = Frame.new(canvas)
-  (light, pixel_size) = (Light.at(seconds), camera.size.y / F32(frame.height))
+  (light, pixel_size) = (Light.at(world.time), camera.size.y / F32(frame.height))
   frame.render_to_screen(black, (edit pass) => {
     pass.camera = camera
     @draw_scenery(edit pass, light, pixel_size)
+    draw_bowls(edit pass, world, light, pixel_size)
   })
 }
 
@@ -45,4 +48,13 @@ fn backdrop(at: Vec2, light: Light, pixel_size: F32) -> Rgb {
   var paint = Paint(pixel_size)
   ground.paint_ground(edit paint, at, light.time)
   palace.behind(paint.under(light.on_scenery()).rgb(), at, light, pixel_size)
+}
+
+fn draw_bowls(edit pass: RenderPass, world: World, light: Light, pixel_size: F32) {
+  pass.draw_quads(
+    gpu.Buffer.of(world.banquet.dishes.map(dish => Bowl.of(dish, world.age_of_dish(dish.id)))),
+    :premultiplied,
+    bowl => bowl.quad(),
+    (pixel, bowl) => bowl.color_at(pixel.position_2d(), light, pixel_size),
+  )
 }

@@ -16,6 +16,7 @@ pub type World {
   pub readonly griffins: List<Griffin>,
   pub readonly kitchen: Kitchen,
   pub readonly time: F64 = 0.0,
+  dish_ages: Map<Int, F32> = Map(),
 }
 
 // A garden with only eggs in it.
@@ -43,7 +44,10 @@ const longest_step: F32 = 0.05
 pub fn World.run(edit self, seconds: F32) {
   steps = (seconds / longest_step).ceil().to_int_clamped()
   for _ in 0..steps { @step(seconds / F32(steps)) }
+  @dish_ages = Map.of(@banquet.dishes, dish => (dish.id, @age_of_dish(dish.id) + seconds))
 }
+
+pub fn World.age_of_dish(self, id: Int) -> F32 { @dish_ages.get(id) else 0 }
 
 fn World.step(edit self, seconds: F32) {
   @time += seconds
