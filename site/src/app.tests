@@ -1,4 +1,5 @@
 import test_tabs { open_tab, wait }
+import ./art/figure { Body }
 import ./garden/layout
 import ./garden/world { World }
 import ./looking { Hue, color_at, hue_at, open_garden, redraw }
@@ -42,6 +43,17 @@ test "each dish that no griffin is near shows its mixture's color" {
   }
 
   expect hues.size == 2
+}
+
+test "a sleeping griffin has red haunches behind, gold wings above and a pale head in front" {
+  set_time_limit(2m)
+  (tab, world) = (open_garden(), World.under_way())
+  sleeper = world.griffins.first_where(griffin => griffin.drowsiness == 1) else panic("none sleeps")
+  (feet, ahead) = (sleeper.flight.feet(), sleeper.flight.facing)
+  unit = Body.of(world.banquet.diets[sleeper.seat]).frame * 1.1
+  expect hue_at(tab, feet + vec2(-2.2 * ahead, -1.2) * unit) == :red
+  expect hue_at(tab, feet + vec2(-0.4 * ahead, -3.2) * unit) == :gold
+  expect hue_at(tab, feet + vec2(2.1 * ahead, -2.1) * unit) == :pale
 }
 
 test "at night the lawns are dark, and the lanterns and the palace are lit" {

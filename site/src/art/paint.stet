@@ -1,5 +1,5 @@
 // Everything is painted as in a manuscript, in flat layers of color with lines of ink round them.
-import shading { Rgb, Rgba, saturate, smoothstep, srgb, transparent }
+import shading { Rgb, Rgba, rgb, saturate, smoothstep, srgb, transparent }
 
 pub const ink = srgb(0x1c1226)
 pub const gold = srgb(0xffc233)
@@ -25,6 +25,12 @@ pub fn Paint.fill(edit self, distance: F32, color: Rgb) { @wash(distance, color,
 
 pub fn Paint.outline(edit self, distance: F32, color: Rgb) {
   @wash(distance - @line, color.mix(ink, 0.94), 1)
+  @fill(distance, color)
+}
+
+// A finer and paler line, for detail that would turn to mud at a small size.
+pub fn Paint.etch(edit self, distance: F32, color: Rgb) {
+  @fill(distance - @line * 0.7, color * rgb(0.3, 0.13, 0.1))
   @fill(distance, color)
 }
 

@@ -4,7 +4,9 @@ import gpu
 import graphics { Frame, RenderPass }
 import shading { Camera2d, Quad, Rgb, Vec2, black }
 import ../garden/world { World }
+import ./anatomy
 import ./bowls { Bowl }
+import ./figure { Figure }
 import ./ground
 import ./light { Light }
 import ./paint { Paint }
@@ -25,6 +27,7 @@ pub fn Scene.draw(self, canvas: HTMLCanvasElement, camera: Camera2d, world: Worl
     pass.camera = camera
     @draw_scenery(edit pass, light, pixel_size)
     draw_bowls(edit pass, world, light, pixel_size)
+    draw_figures(edit pass, figures_in(world), light, pixel_size)
   })
 }
 
@@ -56,5 +59,32 @@ fn draw_bowls(edit pass: RenderPass, world: World, light: Light, pixel_size: F32
     :premultiplied,
     bowl => bowl.quad(),
     (pixel, bowl) => bowl.color_at(pixel.position_2d(), light, pixel_size),
+  )
+}
+
+// They're in order from the back of the garden to the front, with those in the air on top.
+fn figures_in(world: World) -> List<Figure> {
+  figures = world.griffins.map(griffin => Figure.of(griffin, world.banquet.diets[griffin.seat]))
+  figures.sorted_by(figure => figure.shadow.y + figure.lift * 10)
+}
+
+fn draw_figures(edit pass: RenderPass, figures: [Figure], light: Light, pixel_size: F32) {
+  buffer = gpu.Buffer.of(figures)
+  pass.draw_quads(
+    buffer,
+    :alpha,
+    figure => figure.shadow_quad(),
+    (pixel, figure) => figure.shadow_at(pixel.uv),
+  )
+  pass.draw_quads(
+    buffer,
+    :premultiplied,
+    figure => figure.quad(),
+    (pixel, figure) => anatomy.color_at(
+      figure,
+      pixel.position_2d(),
+      light.on_figures(),
+      pixel_size,
+    ),
   )
 }

@@ -1,7 +1,7 @@
 // One griffin's life, from its egg to the day that it flies away. What it eats is up to the rules,
 // and this only takes it there.
 import math { tau }
-import shading { Vec2, direction, vec2 }
+import shading { Vec2, direction, saturate, vec2 }
 import ../rules/banquet { Banquet, Seat, seat_count }
 import ../rules/dish { Dish }
 import ../rules/food { Food }
@@ -28,6 +28,7 @@ pub type Griffin {
   pub readonly doing: Doing = :in_egg,
   pub readonly history: List<Food> = [Food {}],
   pub readonly chewing: F32 = 0,
+  pub readonly drowsiness: F32 = 0,
   patience: F32 = 0,
 }
 
@@ -48,6 +49,8 @@ pub fn Griffin.is_gone(self) -> Bool { @lived >= youth_seconds + farewell_second
 pub fn Griffin.step(edit self, edit banquet: Banquet, seconds: F32) {
   @lived += seconds
   @chewing = max(@chewing - seconds, 0)
+  is_settled = @doing is :resting and @flight.lift < 0.1
+  @drowsiness = saturate(@drowsiness + seconds * (if is_settled { 1.2 } else { -6 }))
   if @lived < 0 { return }
   if @lived >= youth_seconds { return @leave(seconds) }
 

@@ -9,7 +9,7 @@ import ./layout
 // The flocks hatch in turn, so there's always one at each stage of life.
 const seconds_between_flocks: F32 = 39
 const seconds_between_siblings: F32 = 0.22
-const head_start_seconds: F32 = 135
+const head_start_seconds: F32 = 134
 
 pub type World {
   pub readonly banquet: Banquet,

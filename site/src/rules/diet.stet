@@ -28,10 +28,12 @@ pub fn Diet.is_helped_by(self, mixture: Mixture) -> Bool {
   @gap_after(mixture) < @gap()
 }
 
+// These are negative while it's short of its target.
+pub fn Diet.excess_seed(self) -> Int { Int(@eaten.seed) - @target().seed }
+pub fn Diet.excess_meat(self) -> Int { Int(@eaten.meat) - @target().meat }
+
 // Whether either half is short of a whole bite.
-pub fn Diet.is_hungry(self) -> Bool {
-  @eaten.seed + bite_units <= @target().seed or @eaten.meat + bite_units <= @target().meat
-}
+pub fn Diet.is_hungry(self) -> Bool { min(@excess_seed(), @excess_meat()) <= -bite_units }
 
 pub table Build | title: Str {
   noble         | "Noble"

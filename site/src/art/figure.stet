@@ -1,0 +1,77 @@
+// Turns a griffin and its diet into the few numbers from which it's painted.
+import math { pi }
+import shading { Quad, Rgba, Vec2, abs, mix, saturate, sin, smoothstep, vec2 }
+import ../garden/griffin { Griffin, chew_seconds, flock_size }
+import ../rules/diet { Diet }
+import ../rules/growth { full_grown }
+import ./paint { ink }
+
+const adult_target = growth.target_at(full_grown)
+
+// The first three are 1 for an adult that has met its target. `paunch` goes from 0 to 1.
+pub data Body { wings: F32, haunches: F32, frame: F32, paunch: F32 }
+
+// Seed grows the wings and meat the haunches, but the frame between them needs both. Whatever was
+// overeaten also shows in the belly.
+pub fn Body.of(diet: Diet) -> Body {
+  seed = F32(diet.eaten.seed) / F32(adult_target.seed)
+  meat = F32(diet.eaten.meat) / F32(adult_target.meat)
+  Body {
+    wings: mix(0.3, 1, seed),
+    haunches: mix(0.36, 1, meat),
+    frame: mix(0.56, 1, min(seed, meat)),
+    paunch: saturate(F32(max(diet.excess_seed(), diet.excess_meat())) / 40),
+  }
+}
+
+// `flap` is the angle of the wingbeat. `lift`, `peck` and `doze` are poses that go from 0 to 1.
+pub data Figure {
+  body: Body,
+  feet: Vec2,
+  shadow: Vec2,
+  scale: F32,
+  facing: F32,
+  flock: F32,
+  lived: F32,
+  flap: F32,
+  lift: F32,
+  peck: F32,
+  doze: F32,
+}
+
+const life_size: F32 = 1.1
+
+pub fn Figure.of(griffin: Griffin, diet: Diet) -> Figure {
+  flight = griffin.flight
+
+  // One that's leaving shrinks into the distance over the palace.
+  nearness = if griffin.doing is :leaving { smoothstep(-72, -42, flight.at.y) } else { 1 }
+  Figure {
+    body: Body.of(diet),
+    feet: flight.feet(),
+    shadow: flight.shadow(),
+    scale: life_size * max(nearness, 0.01),
+    facing: max(abs(flight.facing), 0.25).copysign(flight.facing),
+    flock: F32(griffin.seat / flock_size),
+    lived: griffin.lived,
+    flap: griffin.lived * 17,
+    lift: flight.lift,
+    peck: saturate(sin(griffin.chewing / chew_seconds * pi)),
+    doze: griffin.drowsiness,
+  }
+}
+
+// The size of one of the drawing's own units, in which the frame is always the same size.
+pub fn Figure.unit(self) -> F32 { @scale * @body.frame }
+
+pub fn Figure.middle(self) -> Vec2 { @feet - vec2(0, 3.5 * @unit()) }
+
+pub fn Figure.quad(self) -> Quad {
+  Quad.square(@middle(), 7.5 * @scale * max(@body.frame, max(@body.wings, @body.haunches)))
+}
+
+pub fn Figure.shadow_quad(self) -> Quad { Quad.rectangle(@shadow, vec2(9, 3) * @unit(), 0) }
+
+pub fn Figure.shadow_at(self, uv: Vec2) -> Rgba {
+  ink.with_alpha(smoothstep(0.5, 0.3, (uv - 0.5).length()) * mix(0.5, 0.3, @lift))
+}
