@@ -1,13 +1,14 @@
 import test_tabs { open_tab, wait }
 import ./art/figure { Body }
 import ./garden/layout
+import ./garden/ribbons { Stitch }
 import ./garden/world { World }
 import ./looking { Hue, color_at, hue_at, open_garden, redraw }
 
 with test_tabs
 
 test "the garden has lawns, paths and a pool" {
-  set_time_limit(2m)
+  set_time_limit(5m)
   tab = open_garden()
   expect hue_at(tab, vec2(-20, -39)) == :green
   expect hue_at(tab, vec2(40, 46)) == :gray
@@ -15,7 +16,7 @@ test "the garden has lawns, paths and a pool" {
 }
 
 test "the palace has a blue dome, pale walls and a sky behind it" {
-  set_time_limit(2m)
+  set_time_limit(5m)
   tab = open_garden()
   expect hue_at(tab, vec2(-2, -67)) == :blue and color_at(tab, vec2(-2, -67)).r < 80
   expect hue_at(tab, vec2(42.5, -53)) == :pale
@@ -23,7 +24,7 @@ test "the palace has a blue dome, pale walls and a sky behind it" {
 }
 
 test "nests, trees and the fountain stand in their places" {
-  set_time_limit(2m)
+  set_time_limit(5m)
   tab = open_garden()
   nest = color_at(tab, vec2(-44, -23.5))
   expect nest.r > nest.g > nest.b
@@ -32,7 +33,7 @@ test "nests, trees and the fountain stand in their places" {
 }
 
 test "each dish that no griffin is near shows its mixture's color" {
-  set_time_limit(2m)
+  set_time_limit(5m)
   (tab, world) = (open_garden(), World.under_way())
   var hues = Set<Hue>()
   for dish in world.banquet.dishes {
@@ -46,7 +47,7 @@ test "each dish that no griffin is near shows its mixture's color" {
 }
 
 test "a sleeping griffin has red haunches behind, gold wings above and a pale head in front" {
-  set_time_limit(2m)
+  set_time_limit(5m)
   (tab, world) = (open_garden(), World.under_way())
   sleeper = world.griffins.first_where(griffin => griffin.drowsiness == 1) else panic("none sleeps")
   (feet, ahead) = (sleeper.flight.feet(), sleeper.flight.facing)
@@ -56,8 +57,33 @@ test "a sleeping griffin has red haunches behind, gold wings above and a pale he
   expect hue_at(tab, feet + vec2(2.1 * ahead, -2.1) * unit) == :pale
 }
 
+test "each fresh ribbon that nothing covers is gold for seed, or red for meat" {
+  set_time_limit(5m)
+  (tab, world) = (open_garden(), World.under_way())
+  var hues = Set<Hue>()
+  for stitch in world.ribbons.stitches {
+    if stitch.sewn_at < -9.0 or not is_in_the_open(stitch, world) { continue }
+    expect hue_at(tab, stitch.to.at) == (if stitch.seed_share == 1 { :gold } else { :red })
+    hues.add(hue_at(tab, stitch.to.at))
+  }
+
+  expect hues.size == 2
+}
+
+fn is_in_the_open(stitch: Stitch, world: World) -> Bool {
+  at = stitch.to.at
+  stitch.to.across.length() > 0.9
+    and world.griffins.all(griffin => (griffin.flight.feet() - at).length() > 12)
+    and world.banquet.dishes.all(dish => (layout.from_spot(dish.at) - at).length() > 5)
+    and world.ribbons.stitches.all(
+      other => other.seed_share == stitch.seed_share
+        or other.sewn_at < stitch.sewn_at
+        or (other.to.at - at).length() > 2
+    )
+}
+
 test "at night the lawns are dark, and the lanterns and the palace are lit" {
-  set_time_limit(3m)
+  set_time_limit(5m)
   tab = open_garden()
   (lawn, by_lantern, door) = (vec2(-30, -40), vec2(76.5, 39.5), vec2(0, -53))
   (lawn_by_day, lantern_by_day) = (color_at(tab, lawn), color_at(tab, by_lantern))

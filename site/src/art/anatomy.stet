@@ -20,7 +20,7 @@ const far_side = rgb(0.68, 0.46, 0.42)
 
 pub fn color_at(figure: Figure, place: Vec2, light: Rgb, pixel_size: F32) -> Rgba {
   upright = (place - figure.feet) / vec2(figure.facing, 1) / figure.unit()
-  var paint = Paint(pixel_size / figure.unit(), line: 0.12 / figure.body.frame)
+  var paint = Paint(pixel_size / figure.unit(), line: 0.14 / figure.body.frame)
   if figure.lived < 0 {
     paint_egg(edit paint, upright, figure)
   } else {
@@ -33,6 +33,9 @@ pub fn color_at(figure: Figure, place: Vec2, light: Rgb, pixel_size: F32) -> Rgb
 fn paint_griffin(edit paint: Paint, standing: Vec2, figure: Figure) {
   // A sleeping griffin sinks onto its belly, and breathes.
   at = standing - vec2(0, figure.doze * (1.1 + sin(figure.lived * 2.5) * 0.07))
+
+  // A dark haze sets it apart from the ribbons, which have the same colors.
+  paint.wash(-1, ink, smoothstep(5.5, 1.5, ((at + vec2(0, 3.2)) * vec2(1, 1.4)).length()) * 0.7)
   paint_wing(edit paint, at - vec2(0.7, -3.3), figure, 0.4, far_side)
   paint_tail(edit paint, at, figure)
   paint_haunch(edit paint, at - vec2(0.6, -0.05), figure, far_side)

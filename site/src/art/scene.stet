@@ -12,6 +12,7 @@ import ./light { Light }
 import ./paint { Paint }
 import ./palace
 import ./props { Prop }
+import ./silk
 
 // These never move, so they're sent to the GPU once.
 pub type Scene { props: gpu.Buffer<Prop>, lanterns: gpu.Buffer<Prop> }
@@ -26,6 +27,7 @@ pub fn Scene.draw(self, canvas: HTMLCanvasElement, camera: Camera2d, world: Worl
   frame.render_to_screen(black, (edit pass) => {
     pass.camera = camera
     @draw_scenery(edit pass, light, pixel_size)
+    silk.draw(edit pass, world.ribbons.stitches, world.time, light, pixel_size)
     draw_bowls(edit pass, world, light, pixel_size)
     draw_figures(edit pass, figures_in(world), light, pixel_size)
   })

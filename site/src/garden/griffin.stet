@@ -85,8 +85,10 @@ fn Griffin.approach(edit self, dish: Dish, seconds: F32) {
   @flight.steer(@place_at(dish), layout.from_spot(dish.at), seconds)
 }
 
+// An older griffin is larger, and stands further back.
 fn Griffin.place_at(self, dish: Dish) -> Vec2 {
-  layout.from_spot(dish.at) + direction(bearing_of(@seat)) * vec2(5.8, 3.4) + vec2(0, 0.8)
+  ring = vec2(5, 3).mix(vec2(8, 4.6), @lived / youth_seconds)
+  layout.from_spot(dish.at) + direction(bearing_of(@seat)) * ring + vec2(0, 0.8)
 }
 
 // It circles its own lawn, in case there's a dish just out of sight.

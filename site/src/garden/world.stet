@@ -5,6 +5,7 @@ import ../rules/food { Mixture }
 import ./griffin { Griffin, egg_seconds, flock_size }
 import ./kitchen { Kitchen, Menu }
 import ./layout
+import ./ribbons { Ribbons }
 
 // The flocks hatch in turn, so there's always one at each stage of life.
 const seconds_between_flocks: F32 = 39
@@ -15,6 +16,7 @@ pub type World {
   pub readonly banquet: Banquet,
   pub readonly griffins: List<Griffin>,
   pub readonly kitchen: Kitchen,
+  pub readonly ribbons: Ribbons = Ribbons(),
   pub readonly time: F64 = 0.0,
   dish_ages: Map<Int, F32> = Map(),
 }
@@ -44,6 +46,7 @@ const longest_step: F32 = 0.05
 pub fn World.run(edit self, seconds: F32) {
   steps = (seconds / longest_step).ceil().to_int_clamped()
   for _ in 0..steps { @step(seconds / F32(steps)) }
+  @ribbons.drop_faded(@time)
   @dish_ages = Map.of(@banquet.dishes, dish => (dish.id, @age_of_dish(dish.id) + seconds))
 }
 
@@ -54,6 +57,7 @@ fn World.step(edit self, seconds: F32) {
   @kitchen.step(edit @banquet, seconds)
   for seat in 0..seat_count {
     @griffins[seat].step(edit @banquet, seconds)
+    @ribbons.follow(@griffins[seat], @time)
     if @griffins[seat].is_gone() { @replace_with_egg(seat) }
   }
 }

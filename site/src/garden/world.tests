@@ -67,3 +67,15 @@ test "a poor menu makes a flock overeat one ingredient, and still go short of th
   for diet in flock_raised_on(:pilaf) { expect diet.eaten == Food { seed: 260, meat: 130 } }
   for diet in flock_raised_on(:stew) { expect diet.eaten == Food { seed: 130, meat: 260 } }
 }
+
+test "ribbons are gold on the way to seed and red on the way to meat, and they fade" {
+  var world = world_with([(:millet, vec2(-55, -23)), (:venison, vec2(-23, -23))])
+  world.run(11.5)
+  gold = world.ribbons.stitches.filter(stitch => stitch.seed_share == 1)
+  red = world.ribbons.stitches.filter(stitch => stitch.seed_share == 0)
+  expect gold.sum(stitch => stitch.to.at.x - stitch.from.at.x) < -140
+  expect red.sum(stitch => stitch.to.at.x - stitch.from.at.x) > 60
+
+  world.run(41)
+  expect world.ribbons.stitches.all(stitch => stitch.sewn_at > 11.5)
+}
