@@ -1,9 +1,10 @@
+import shading { vec2 }
 import test_tabs { open_tab, wait }
 import ./art/figure { Body }
 import ./garden/layout
 import ./garden/ribbons { Stitch }
 import ./garden/world { World }
-import ./looking { Hue, color_at, hue_at, open_garden, redraw }
+import ./looking { Hue, color_at, drag, hue_at, open_garden, redraw, tap }
 
 with test_tabs
 
@@ -94,6 +95,35 @@ test "at night the lawns are dark, and the lanterns and the palace are lit" {
   expect color_at(tab, lawn).g < lawn_by_day.g * 2 / 3
   expect color_at(tab, by_lantern).r > lantern_by_day.r
   expect hue_at(tab, door) == :gold
+}
+
+test "a dish can be set down, covered, uncovered, dragged and cleared" {
+  set_time_limit(5m)
+  tab = open_garden()
+  (here, there) = (vec2(66, 39), vec2(66, -39))
+  tab.click("Millet")
+  tap(tab, here)
+  expect hue_at(tab, here - vec2(0, 0.4)) == :gold
+
+  tap(tab, here)
+  expect hue_at(tab, here - vec2(0, 0.4)) == :pale
+
+  tap(tab, here)
+  drag(tab, here, there)
+  expect hue_at(tab, here) == :green and hue_at(tab, there - vec2(0, 0.4)) == :gold
+
+  tab.click("Clear")
+  redraw(tab)
+  expect hue_at(tab, there) == :green
+}
+
+test "the kitchen says what it's serving" {
+  tab = open_tab("/")
+  expect tab.is_visible("The cook serves millet and venison.")
+  tab.type("The kitchen's menu", "Nothing but stew")
+  expect tab.is_visible("The cook serves only stew.")
+  tab.type("The kitchen's menu", "Nothing at all")
+  expect tab.is_visible("The kitchen is shut. It's up to you.")
 }
 
 test "a browser with no GPU is told so" {

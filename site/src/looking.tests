@@ -52,3 +52,23 @@ pub fn hue_of(color: TestColor) -> Hue {
 }
 
 pub fn hue_at(tab: BrowserTab, at: Vec2) -> Hue { hue_of(color_at(tab, at)) }
+
+pub fn point_at(tab: BrowserTab, at: Vec2) {
+  (x, y) = pixel_of(tab, at)
+  tab.point_at(garden(), x, y)
+}
+
+pub fn tap(tab: BrowserTab, at: Vec2) {
+  point_at(tab, at)
+  tab.pointer_down()
+  tab.pointer_up()
+  redraw(tab)
+}
+
+pub fn drag(tab: BrowserTab, from: Vec2, to: Vec2) {
+  point_at(tab, from)
+  tab.pointer_down()
+  point_at(tab, to)
+  tab.pointer_up()
+  redraw(tab)
+}

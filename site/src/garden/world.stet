@@ -74,3 +74,18 @@ pub fn World.serve(edit self, mixture: Mixture, at: Vec2) {
 }
 
 pub fn World.change_menu(edit self, menu: Menu) { @kitchen.change_menu(menu, edit @banquet) }
+
+pub fn World.move_dish(edit self, id: Int, to: Vec2) { @banquet.move(id, layout.spot_for_dish(to)) }
+
+pub fn World.toggle_cover(edit self, id: Int) { @banquet.toggle_cover(id) }
+
+pub fn World.clear_dishes(edit self) {
+  for id in @banquet.dishes.map(dish => dish.id) { @banquet.clear(id) }
+}
+
+const touch_radius: F32 = 4
+
+pub fn World.dish_near(self, at: Vec2) -> Int? {
+  nearest = try @banquet.dishes.min_by(dish => dish.at.distance_squared(layout.to_spot(at)))
+  if (layout.from_spot(nearest.at) - at).length() < touch_radius { nearest.id } else { none }
+}

@@ -18,3 +18,7 @@ pub fn Camera.shown(self) -> Camera2d {
   size = @canvas * @units_per_pixel()
   Camera2d { top_left: @center - size / 2, size }
 }
+
+pub fn Camera.place_under(self, pixel: Vec2) -> Vec2 {
+  @shown().top_left + pixel * @units_per_pixel()
+}

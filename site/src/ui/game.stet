@@ -1,9 +1,22 @@
 // The page's state. It's all on the CPU, so nothing is lost if the browser takes the GPU away.
+import shading { Vec2 }
+import ../garden/kitchen { Menu }
 import ../garden/world { World }
+import ../rules/food { Mixture }
 
 // A hidden tab gets no frames, and the garden waits for it.
 const longest_frame_seconds = 0.25
 
 pub var world = World.under_way()
+pub var mixture = Mixture.venison
 
 pub fn advance(seconds: F64) { @world.run(F32(seconds.clamp(0.0, longest_frame_seconds))) }
+
+// ## Dishes
+
+pub fn pick(choice: Mixture) { @mixture = choice }
+pub fn serve(at: Vec2) { @world.serve(@mixture, at) }
+pub fn move_dish(id: Int, to: Vec2) { @world.move_dish(id, to) }
+pub fn toggle_cover(id: Int) { @world.toggle_cover(id) }
+pub fn clear_dishes() { @world.clear_dishes() }
+pub fn change_menu(menu: Menu) { @world.change_menu(menu) }

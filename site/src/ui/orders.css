@@ -1,0 +1,2 @@
+.row { flex-wrap: nowrap; }
+select { flex: 1; min-width: 0; }

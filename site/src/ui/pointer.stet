@@ -1,0 +1,33 @@
+// What a mouse or a finger does in the garden.
+import shading { Vec2, vec2 }
+import extra/gestures
+import ./camera { Camera }
+import ./game
+
+pub var camera = Camera()
+var pointers = gestures.Pointers()
+
+// The id of the dish that the pointer went down on.
+var held_dish: Int? = none
+
+pub fn resize(canvas: Vec2) { @camera.resize(canvas) }
+
+fn place_of(event: PointerEvent) -> Vec2 { @camera.place_under(vec2(F32(event.x), F32(event.y))) }
+
+pub fn press(event: PointerEvent) {
+  if event.button != 0 { return }
+  @pointers.press(event)
+  @held_dish = if @pointers.count() == 1 { game.world.dish_near(place_of(event)) } else { none }
+}
+
+pub fn move(event: PointerEvent) {
+  if @pointers.move(event) is none { return }
+  if @held_dish is some(id) { game.move_dish(id, place_of(event)) }
+}
+
+pub fn lift(event: PointerEvent) {
+  if not @pointers.lift(event) { return }
+  if @held_dish is some(id) { game.toggle_cover(id) } else { game.serve(place_of(event)) }
+}
+
+pub fn cancel(event: PointerEvent) { @pointers.cancel(event) }

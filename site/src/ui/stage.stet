@@ -1,0 +1,55 @@
+// The canvas that shows the garden. It moves the world on and draws it at each frame.
+import browser
+import gpu
+import graphics
+import shading { vec2 }
+import ../art/scene { Scene }
+import ./game
+import ./pointer
+
+var screen: HTMLCanvasElement? = none
+var has_gpu: Bool? = none
+
+// A browser may take its GPU away, as after a long sleep, and then have none for a while.
+task find_gpu {
+  loop {
+    @has_gpu = await gpu.start()
+    if @has_gpu == true {
+      await gpu.lost()
+      @has_gpu = none
+    }
+
+    await sleep(2s)
+  }
+}
+
+task play {
+  run while @has_gpu == true and @screen is some(canvas)
+
+  scene = Scene()
+  var last_frame = await Window.next_frame()
+  loop {
+    now = await Window.next_frame()
+    game.advance((now - last_frame) / 1000.0)
+    last_frame = now
+    graphics.resize_to_display(canvas)
+    pointer.resize(vec2(F32(canvas.client_width), F32(canvas.client_height)))
+    scene.draw(canvas, pointer.camera.shown(), game.world)
+  }
+}
+
+pub view Stage() {
+  <div class="stage">
+    <canvas
+      id="garden"
+      role="img"
+      aria-label="A palace garden, where griffins trail gold and red ribbons between dishes of seed and meat"
+      on.mount={@screen = element}
+      on.pointerdown={pointer.press(event)}
+      on.pointermove={pointer.move(event)}
+      on.pointerup={pointer.lift(event)}
+      on.pointercancel={pointer.cancel(event)}
+    ></canvas>
+    if @has_gpu == false { <p>"This page needs a browser that has WebGPU."</p> }
+  </div>
+}
