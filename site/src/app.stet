@@ -1,5 +1,6 @@
 // The page: the garden, the tray under it, and a panel beside them.
 import widgets/tooltips
+import ./ui/inspector { Inspector }
 import ./ui/orders { Orders }
 import ./ui/stage { Stage }
 import ./ui/tray { Tray }
@@ -20,6 +21,7 @@ view Page() {
         </p>
       </header>
       <Orders/>
+      <Inspector/>
     </aside>
     <tooltips.Tooltips/>
   </main>

@@ -1,10 +1,10 @@
-import shading { vec2 }
-import test_tabs { open_tab, wait }
+import shading { Vec2, vec2 }
+import test_tabs { BrowserTab, css, open_tab, wait }
 import ./art/figure { Body }
 import ./garden/layout
 import ./garden/ribbons { Stitch }
 import ./garden/world { World }
-import ./looking { Hue, color_at, drag, hue_at, open_garden, redraw, tap }
+import ./looking { Hue, color_at, drag, hue_at, hue_of, open_garden, redraw, tap }
 
 with test_tabs
 
@@ -115,6 +115,31 @@ test "a dish can be set down, covered, uncovered, dragged and cleared" {
   tab.click("Clear")
   redraw(tab)
   expect hue_at(tab, there) == :green
+}
+
+// Barley has had eight spurts, so its target is 27 + 36 + 60 seed and 81 + 72 + 12 meat.
+test "tapping a griffin marks it, and shows its portrait, its diet and its chart" {
+  set_time_limit(5m)
+  tab = open_garden()
+  feet = World.under_way().griffins[5].flight.feet()
+  tap(tab, feet - vec2(0, 2))
+  expect tab.texts(css("#inspector h2")) == ["Barley"]
+  expect tab.texts(css("#inspector p"))
+    == ["A fledgling needs 30 seed to 6 meat.", "Content, until the next growth spurt."]
+  expect tab.texts(css("#inspector dd"))
+    == ["120 of 123", "3 short", "162 of 165", "3 short", "Noble"]
+  expect tab.count(css(".bite.seed-6")) == 20 and tab.count(css(".bite.seed-0")) == 27
+  expect tab.attribute(css(".target"), "cx") == "123"
+    and tab.attribute(css(".eaten"), "cy") == "162"
+  expect color_at(tab, feet + vec2(0, 1.77)).b > 170
+  expect portrait_hue(tab, vec2(-2, -1)) == :red and portrait_hue(tab, vec2(-0.5, -2.6)) == :gold
+}
+
+// The sitter's feet are at the origin.
+fn portrait_hue(tab: BrowserTab, at: Vec2) -> Hue {
+  box = tab.bounding_box(css("#portrait"))
+  offset = (at + vec2(0.5, 5)).to_f64() * (box.height / 12.5)
+  hue_of(tab.color_at(css("#portrait"), box.width / 2.0 + offset.x, box.height / 2.0 + offset.y))
 }
 
 test "the kitchen says what it's serving" {

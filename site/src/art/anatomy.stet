@@ -1,8 +1,11 @@
 // Paints a griffin from the side. It faces right, with its feet at the origin, and y runs down.
+import gpu
+import graphics { RenderPass }
 import shading {
   Rgb, Rgba, Vec2, abs, cos, direction, mix, rgb, saturate, sin, smoothstep, srgb, vec2, white,
 }
 import ./figure { Figure }
+import ./light { Light }
 import ./paint { Paint, gold, ink, ivory, red }
 import ./shapes { blend, circle, ellipse, repeat, stroke }
 
@@ -18,7 +21,23 @@ const jade = srgb(0x3cc060)
 // Limbs on the far side are in the body's shade.
 const far_side = rgb(0.68, 0.46, 0.42)
 
-pub fn color_at(figure: Figure, place: Vec2, light: Rgb, pixel_size: F32) -> Rgba {
+pub fn draw(edit pass: RenderPass, figures: [Figure], light: Light, pixel_size: F32) {
+  buffer = gpu.Buffer.of(figures)
+  pass.draw_quads(
+    buffer,
+    :alpha,
+    figure => figure.shadow_quad(),
+    (pixel, figure) => figure.shadow_at(pixel.uv),
+  )
+  pass.draw_quads(
+    buffer,
+    :premultiplied,
+    figure => figure.quad(),
+    (pixel, figure) => color_at(figure, pixel.position_2d(), light.on_figures(), pixel_size),
+  )
+}
+
+fn color_at(figure: Figure, place: Vec2, light: Rgb, pixel_size: F32) -> Rgba {
   upright = (place - figure.feet) / vec2(figure.facing, 1) / figure.unit()
   var paint = Paint(pixel_size / figure.unit(), line: 0.14 / figure.body.frame)
   if figure.lived < 0 {

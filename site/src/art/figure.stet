@@ -1,7 +1,9 @@
 // Turns a griffin and its diet into the few numbers from which it's painted.
 import math { pi }
 import shading { Quad, Rgba, Vec2, abs, mix, saturate, sin, smoothstep, vec2 }
-import ../garden/griffin { Griffin, chew_seconds, flock_size }
+import ../garden/griffin { chew_seconds, flock_size }
+import ../garden/world { World }
+import ../rules/banquet { Seat }
 import ../rules/diet { Diet }
 import ../rules/growth { full_grown }
 import ./paint { ink }
@@ -41,13 +43,14 @@ pub data Figure {
 
 const life_size: F32 = 1.1
 
-pub fn Figure.of(griffin: Griffin, diet: Diet) -> Figure {
+pub fn Figure.in_seat(world: World, seat: Seat) -> Figure {
+  griffin = world.griffins[seat]
   flight = griffin.flight
 
   // One that's leaving shrinks into the distance over the palace.
   nearness = if griffin.doing is :leaving { smoothstep(-72, -42, flight.at.y) } else { 1 }
   Figure {
-    body: Body.of(diet),
+    body: Body.of(world.banquet.diets[seat]),
     feet: flight.feet(),
     shadow: flight.shadow(),
     scale: life_size * max(nearness, 0.01),

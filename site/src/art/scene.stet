@@ -4,6 +4,7 @@ import gpu
 import graphics { Frame, RenderPass }
 import shading { Camera2d, Quad, Rgb, Vec2, black }
 import ../garden/world { World }
+import ../rules/banquet { Seat }
 import ./anatomy
 import ./bowls { Bowl }
 import ./figure { Figure }
@@ -13,6 +14,7 @@ import ./paint { Paint }
 import ./palace
 import ./props { Prop }
 import ./silk
+import ./spotlight
 
 // These never move, so they're sent to the GPU once.
 pub type Scene { props: gpu.Buffer<Prop>, lanterns: gpu.Buffer<Prop> }
@@ -21,15 +23,21 @@ pub fn Scene.new() -> Scene {
   Scene { props: gpu.Buffer.of(props.all()), lanterns: gpu.Buffer.of(props.lanterns()) }
 }
 
-pub fn Scene.draw(self, canvas: HTMLCanvasElement, camera: Camera2d, world: World) {
+pub fn Scene.draw(self, canvas: HTMLCanvasElement, camera: Camera2d, world: World, watched: Seat) {
   frame = Frame.new(canvas)
   (light, pixel_size) = (Light.at(world.time), camera.size.y / F32(frame.height))
   frame.render_to_screen(black, (edit pass) => {
     pass.camera = camera
     @draw_scenery(edit pass, light, pixel_size)
     silk.draw(edit pass, world.ribbons.stitches, world.time, light, pixel_size)
+    spotlight.draw_mark(
+      edit pass,
+      Figure.in_seat(world, watched),
+      world.griffins[watched].flight.at,
+      pixel_size,
+    )
     draw_bowls(edit pass, world, light, pixel_size)
-    draw_figures(edit pass, figures_in(world), light, pixel_size)
+    anatomy.draw(edit pass, figures_in(world), light, pixel_size)
   })
 }
 
@@ -66,27 +74,6 @@ fn draw_bowls(edit pass: RenderPass, world: World, light: Light, pixel_size: F32
 
 // They're in order from the back of the garden to the front, with those in the air on top.
 fn figures_in(world: World) -> List<Figure> {
-  figures = world.griffins.map(griffin => Figure.of(griffin, world.banquet.diets[griffin.seat]))
+  figures = world.griffins.map(griffin => Figure.in_seat(world, griffin.seat))
   figures.sorted_by(figure => figure.shadow.y + figure.lift * 10)
-}
-
-fn draw_figures(edit pass: RenderPass, figures: [Figure], light: Light, pixel_size: F32) {
-  buffer = gpu.Buffer.of(figures)
-  pass.draw_quads(
-    buffer,
-    :alpha,
-    figure => figure.shadow_quad(),
-    (pixel, figure) => figure.shadow_at(pixel.uv),
-  )
-  pass.draw_quads(
-    buffer,
-    :premultiplied,
-    figure => figure.quad(),
-    (pixel, figure) => anatomy.color_at(
-      figure,
-      pixel.position_2d(),
-      light.on_figures(),
-      pixel_size,
-    ),
-  )
 }

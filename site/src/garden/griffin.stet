@@ -8,6 +8,7 @@ import ../rules/food { Food }
 import ../rules/growth { full_grown }
 import ./flight { Flight }
 import ./layout { lawn_count }
+import ./names
 
 pub const flock_size = seat_count / lawn_count
 pub const egg_seconds: F32 = 6
@@ -23,6 +24,7 @@ pub type Doing = in_egg | fetching(Dish) | eating(Dish) | searching | resting | 
 // in all after each bite. `chewing` and `patience` are seconds that count down.
 pub type Griffin {
   pub readonly seat: Seat,
+  pub readonly generation: Int,
   pub readonly flight: Flight,
   pub readonly lived: F32,
   pub readonly doing: Doing = :in_egg,
@@ -32,9 +34,9 @@ pub type Griffin {
   patience: F32 = 0,
 }
 
-pub fn Griffin.new(seat: Seat, hatches_in: F32) -> Griffin {
+pub fn Griffin.new(seat: Seat, hatches_in: F32, generation: Int = 0) -> Griffin {
   in_nest = nest_of(seat) + direction(bearing_of(seat)) * vec2(2.9, 1.2) + vec2(0, 0.7)
-  Griffin { seat, flight: Flight(in_nest, bearing_of(seat) * 2), lived: -hatches_in }
+  Griffin { seat, generation, flight: Flight(in_nest, bearing_of(seat) * 2), lived: -hatches_in }
 }
 
 fn nest_of(seat: Seat) -> Vec2 { layout.lawn_center(seat / flock_size) }
@@ -43,6 +45,8 @@ fn nest_of(seat: Seat) -> Vec2 { layout.lawn_center(seat / flock_size) }
 fn bearing_of(seat: Seat) -> F32 {
   F32(seat % flock_size) * tau / flock_size + F32(seat / flock_size) * tau / 10
 }
+
+pub fn Griffin.name(self) -> Text { names.numbered(@generation * seat_count + @seat) }
 
 pub fn Griffin.is_gone(self) -> Bool { @lived >= youth_seconds + farewell_seconds }
 

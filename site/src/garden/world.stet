@@ -1,5 +1,5 @@
 // Everything that changes in the garden. None of it is on the GPU, so tests can run it by itself.
-import shading { Vec2 }
+import shading { Vec2, vec2 }
 import ../rules/banquet { Banquet, Seat, seat_count }
 import ../rules/food { Mixture }
 import ./griffin { Griffin, egg_seconds, flock_size }
@@ -64,7 +64,7 @@ fn World.step(edit self, seconds: F32) {
 
 fn World.replace_with_egg(edit self, seat: Seat) {
   @banquet.release(seat)
-  @griffins[seat] = Griffin(seat, egg_seconds)
+  @griffins[seat] = Griffin(seat, egg_seconds, generation: @griffins[seat].generation + 1)
 }
 
 // ## What the player can do
@@ -88,4 +88,13 @@ const touch_radius: F32 = 4
 pub fn World.dish_near(self, at: Vec2) -> Int? {
   nearest = try @banquet.dishes.min_by(dish => dish.at.distance_squared(layout.to_spot(at)))
   if (layout.from_spot(nearest.at) - at).length() < touch_radius { nearest.id } else { none }
+}
+
+pub fn World.griffin_near(self, at: Vec2) -> Seat? {
+  // A touch is aimed at the body, which is above the feet.
+  below = at + vec2(0, 2.5)
+  nearest = try @griffins.min_by(
+    griffin => layout.to_spot(griffin.flight.feet()).distance_squared(layout.to_spot(below))
+  )
+  if (nearest.flight.feet() - below).length() < touch_radius { nearest.seat } else { none }
 }

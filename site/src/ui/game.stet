@@ -2,6 +2,7 @@
 import shading { Vec2 }
 import ../garden/kitchen { Menu }
 import ../garden/world { World }
+import ../rules/banquet { Seat, seat_count }
 import ../rules/food { Mixture }
 
 // A hidden tab gets no frames, and the garden waits for it.
@@ -9,6 +10,7 @@ const longest_frame_seconds = 0.25
 
 pub var world = World.under_way()
 pub var mixture = Mixture.venison
+pub var watched: Seat = 10
 
 pub fn advance(seconds: F64) { @world.run(F32(seconds.clamp(0.0, longest_frame_seconds))) }
 
@@ -20,3 +22,8 @@ pub fn move_dish(id: Int, to: Vec2) { @world.move_dish(id, to) }
 pub fn toggle_cover(id: Int) { @world.toggle_cover(id) }
 pub fn clear_dishes() { @world.clear_dishes() }
 pub fn change_menu(menu: Menu) { @world.change_menu(menu) }
+
+// ## Griffins
+
+pub fn watch(seat: Seat) { @watched = seat }
+pub fn watch_next(step: Int) { @watched = (@watched + step).floor_mod(seat_count) }

@@ -27,7 +27,13 @@ pub fn move(event: PointerEvent) {
 
 pub fn lift(event: PointerEvent) {
   if not @pointers.lift(event) { return }
-  if @held_dish is some(id) { game.toggle_cover(id) } else { game.serve(place_of(event)) }
+  if @held_dish is some(id) {
+    game.toggle_cover(id)
+  } else if game.world.griffin_near(place_of(event)) is some(seat) {
+    game.watch(seat)
+  } else {
+    game.serve(place_of(event))
+  }
 }
 
 pub fn cancel(event: PointerEvent) { @pointers.cancel(event) }

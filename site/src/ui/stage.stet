@@ -3,8 +3,11 @@ import browser
 import gpu
 import graphics
 import shading { vec2 }
+import ../art/figure { Figure }
 import ../art/scene { Scene }
+import ../art/spotlight
 import ./game
+import ./inspector
 import ./pointer
 
 var screen: HTMLCanvasElement? = none
@@ -34,8 +37,15 @@ task play {
     last_frame = now
     graphics.resize_to_display(canvas)
     pointer.resize(vec2(F32(canvas.client_width), F32(canvas.client_height)))
-    scene.draw(canvas, pointer.camera.shown(), game.world)
+    scene.draw(canvas, pointer.camera.shown(), game.world, game.watched)
+    draw_portrait()
   }
+}
+
+fn draw_portrait() {
+  canvas = inspector.portrait else return
+  graphics.resize_to_display(canvas)
+  spotlight.draw_portrait(canvas, Figure.in_seat(game.world, game.watched))
 }
 
 pub view Stage() {

@@ -1,0 +1,83 @@
+// The panel about the griffin that the player is watching.
+import browser
+import icons { Icon }
+import ../garden/griffin { Doing }
+import ../rules/diet { Diet }
+import ../rules/growth
+import ./chart { Chart }
+import ./game
+
+pub var portrait: HTMLCanvasElement? = none
+
+pub view Inspector() {
+  live diet = game.world.banquet.diets[game.watched]
+  live name = game.world.griffins[game.watched].name()
+  live history = game.world.griffins[game.watched].history
+  live activity = describe_doing(game.world.griffins[game.watched].doing, @diet)
+
+  <section id="inspector">
+    <header>
+      <h2>{@name}</h2>
+      <button class="ghost icon small" aria-label="Previous griffin" on.click={game.watch_next(-1)}>
+        <Icon name={icons.chevron_left}/>
+      </button>
+      <button class="ghost icon small" aria-label="Next griffin" on.click={game.watch_next(1)}>
+        <Icon name={icons.chevron_right}/>
+      </button>
+    </header>
+    <p class="muted">{describe_stage(@diet)}</p>
+    <canvas
+      id="portrait"
+      role="img"
+      aria-label="A portrait of {@name}"
+      on.mount={@portrait = element}
+    ></canvas>
+    <p>{@activity}</p>
+    <div class="diet">
+      <Chart diet={@diet} history={@history}/>
+      <dl>
+        <Tally title="Seed" eaten={@diet.eaten.seed} target={@diet.target().seed}/>
+        <Tally title="Meat" eaten={@diet.eaten.meat} target={@diet.target().meat}/>
+        <div>
+          <dt>"Build"</dt>
+          <dd>
+            if @diet.age == 0 { "An egg" } else { {@diet.build().title} }
+          </dd>
+        </div>
+      </dl>
+    </div>
+  </section>
+}
+
+view Tally(title: Str, eaten: Int, target: Int) {
+  <div>
+    <dt>{title}</dt>
+    <dd>"{eaten} of {target}"</dd>
+    <dd class="muted">{describe_excess(eaten - target)}</dd>
+  </div>
+}
+
+fn describe_excess(units: Int) -> Text {
+  if units == 0 { "just right" } else if units > 0 { "{units} too much" } else { "{-units} short" }
+}
+
+fn describe_stage(diet: Diet) -> Text {
+  if diet.age == 0 { return "An egg needs nothing." }
+  stage = growth.stage_at(diet.age)
+  "A {stage.name} needs {stage.seed} seed to {stage.meat} meat."
+}
+
+fn describe_doing(doing: Doing, diet: Diet) -> Text {
+  match doing {
+    :in_egg => "About to hatch."
+    :fetching(dish) => "Flying to the {dish.mixture.title.lower_ascii()}."
+    :eating(dish) => "Eating {dish.mixture.title.lower_ascii()}."
+    :searching => "Looking for a dish that would help."
+    :resting if diet.is_hungry() => "Hungry, but no bite in sight would help."
+    :resting => "Content, until the next growth spurt."
+    :leaving => "Full grown, and off to the palace."
+  }
+}
+
+expect describe_excess(44) == "44 too much" and describe_excess(-3) == "3 short"
+expect describe_doing(:resting, Diet { age: 1 }) == "Hungry, but no bite in sight would help."
