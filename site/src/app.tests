@@ -142,6 +142,21 @@ fn portrait_hue(tab: BrowserTab, at: Vec2) -> Hue {
   hue_of(tab.color_at(css("#portrait"), box.width / 2.0 + offset.x, box.height / 2.0 + offset.y))
 }
 
+test "zooming in enlarges the pool, and dragging the ground moves it" {
+  set_time_limit(5m)
+  tab = open_garden()
+
+  // These are places on the first screen. Zooming doubles their distance from (0, -11).
+  (below_pool, beside_pool) = (vec2(12, 23), vec2(42, 23))
+  expect hue_at(tab, below_pool) != :blue
+  tab.click("Zoom in")
+  redraw(tab)
+  expect hue_at(tab, below_pool) == :blue and hue_at(tab, beside_pool) != :blue
+
+  drag(tab, vec2(0, -50), vec2(30, -50))
+  expect hue_at(tab, beside_pool) == :blue
+}
+
 test "the kitchen says what it's serving" {
   tab = open_tab("/")
   expect tab.is_visible("The cook serves millet and venison.")

@@ -1,5 +1,5 @@
 // What a mouse or a finger does in the garden.
-import shading { Vec2, vec2 }
+import shading { Vec2 }
 import extra/gestures
 import ./camera { Camera }
 import ./game
@@ -12,7 +12,7 @@ var held_dish: Int? = none
 
 pub fn resize(canvas: Vec2) { @camera.resize(canvas) }
 
-fn place_of(event: PointerEvent) -> Vec2 { @camera.place_under(vec2(F32(event.x), F32(event.y))) }
+fn place_of(event: PointerEvent) -> Vec2 { @camera.place_under(event.x, event.y) }
 
 pub fn press(event: PointerEvent) {
   if event.button != 0 { return }
@@ -21,8 +21,8 @@ pub fn press(event: PointerEvent) {
 }
 
 pub fn move(event: PointerEvent) {
-  if @pointers.move(event) is none { return }
-  if @held_dish is some(id) { game.move_dish(id, place_of(event)) }
+  motion = @pointers.move(event) else return
+  if @held_dish is some(id) { game.move_dish(id, place_of(event)) } else { @camera.follow(motion) }
 }
 
 pub fn lift(event: PointerEvent) {
@@ -37,3 +37,10 @@ pub fn lift(event: PointerEvent) {
 }
 
 pub fn cancel(event: PointerEvent) { @pointers.cancel(event) }
+
+pub fn turn_wheel(event: PointerEvent) { @camera.follow(gestures.wheel(event, always_zooms: true)) }
+
+pub fn zoom_by(scale: F64) {
+  middle = @camera.canvas.to_f64() / 2.0
+  @camera.follow(gestures.Motion { x: middle.x, y: middle.y, scale })
+}

@@ -3,9 +3,11 @@ import browser
 import gpu
 import graphics
 import shading { vec2 }
+import extra/zoomable/buttons
 import ../art/figure { Figure }
 import ../art/scene { Scene }
 import ../art/spotlight
+import ./camera { most_zoom }
 import ./game
 import ./inspector
 import ./pointer
@@ -59,7 +61,13 @@ pub view Stage() {
       on.pointermove={pointer.move(event)}
       on.pointerup={pointer.lift(event)}
       on.pointercancel={pointer.cancel(event)}
+      on.wheel.prevent={pointer.turn_wheel(event)}
     ></canvas>
+    <buttons.Buttons
+      can_zoom_in={pointer.camera.zoom() < most_zoom}
+      can_zoom_out={pointer.camera.zoom() > 1}
+      on.zoom={pointer.zoom_by(value)}
+    />
     if @has_gpu == false { <p>"This page needs a browser that has WebGPU."</p> }
   </div>
 }
