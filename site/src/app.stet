@@ -1,12 +1,13 @@
 // The page: the garden, the tray under it, and a panel beside them.
 import widgets/tooltips
+import ./ui/commands { Toolbar }
 import ./ui/inspector { Inspector }
 import ./ui/orders { Orders }
 import ./ui/stage { Stage }
 import ./ui/tray { Tray }
 
 view Page() {
-  <main class="dark">
+  <main class="dark" on.keydown={commands.press(event)}>
     <Stage/>
     <Tray/>
     <aside>
@@ -22,6 +23,7 @@ view Page() {
       </header>
       <Orders/>
       <Inspector/>
+      <Toolbar/>
     </aside>
     <tooltips.Tooltips/>
   </main>

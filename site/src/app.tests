@@ -157,6 +157,31 @@ test "zooming in enlarges the pool, and dragging the ground moves it" {
   expect hue_at(tab, beside_pool) == :blue
 }
 
+// Sorrel is 56 seconds old at first, and becomes a fledgling at 72.
+test "pausing stops a griffin from growing, and hurrying makes it grow four times as fast" {
+  set_time_limit(5m)
+  tab = open_garden()
+  tab.click("Pause")
+  wait(20s)
+  tab.click("Hurry")
+  wait(3500ms)
+  expect tab.is_visible("A cub needs 12 seed to 24 meat.")
+  wait(1s)
+  expect tab.is_visible("A fledgling needs 30 seed to 6 meat.")
+}
+
+test "keys pick a dish, change the watched griffin and open the help" {
+  tab = open_tab("/")
+  for key in ["d", "a", "a", "n"] { tab.press(key) }
+  expect tab.texts(css(".tray [aria-pressed=true]")) == ["Stew"]
+  expect tab.texts(css("#inspector h2")) == ["Juniper"]
+
+  tab.press("?")
+  expect tab.is_visible("Watch the next griffin")
+  tab.click("Back to the garden")
+  expect not tab.is_visible("Watch the next griffin")
+}
+
 test "the kitchen says what it's serving" {
   tab = open_tab("/")
   expect tab.is_visible("The cook serves millet and venison.")

@@ -1,5 +1,5 @@
 // The page's state. It's all on the CPU, so nothing is lost if the browser takes the GPU away.
-import shading { Vec2 }
+import shading { Vec2, direction }
 import ../garden/kitchen { Menu }
 import ../garden/world { World }
 import ../rules/banquet { Seat, seat_count }
@@ -8,16 +8,46 @@ import ../rules/food { Mixture }
 // A hidden tab gets no frames, and the garden waits for it.
 const longest_frame_seconds = 0.25
 
+pub table Pace | speed: F64 {
+  paused       | 0.0
+  normal       | 1.0
+  hurried      | 4.0
+}
+
 pub var world = World.under_way()
 pub var mixture = Mixture.venison
 pub var watched: Seat = 10
 
-pub fn advance(seconds: F64) { @world.run(F32(seconds.clamp(0.0, longest_frame_seconds))) }
+pub var pace: Pace = if Window.matches_media("(prefers-reduced-motion: reduce)") {
+  :paused
+} else {
+  :normal
+}
+
+// ## Time
+
+pub fn advance(seconds: F64) {
+  @world.run(F32(seconds.clamp(0.0, longest_frame_seconds) * @pace.speed))
+}
+
+pub fn toggle_pace(choice: Pace) {
+  @pace = if @pace == choice { :normal } else { choice }
+}
 
 // ## Dishes
 
 pub fn pick(choice: Mixture) { @mixture = choice }
 pub fn serve(at: Vec2) { @world.serve(@mixture, at) }
+
+pub fn pick_next(step: Int) {
+  @mixture = Mixture.all.get(Int(@mixture) + step) else @mixture
+}
+
+pub fn serve_near_watched() {
+  bearing = F32(Random.below(360)).to_radians()
+  serve(@world.griffins[@watched].flight.at + direction(bearing) * 18)
+}
+
 pub fn move_dish(id: Int, to: Vec2) { @world.move_dish(id, to) }
 pub fn toggle_cover(id: Int) { @world.toggle_cover(id) }
 pub fn clear_dishes() { @world.clear_dishes() }
