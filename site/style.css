@@ -44,6 +44,7 @@ h1 { margin-bottom: 4px; font-size: 19px; color: var(--seed); }
 h2 { font-size: 17px; }
 b.seed { color: var(--seed); }
 b.meat { color: var(--meat-text); }
+.toasts { --toasts-inset: auto auto 5.5rem 1rem; }
 
 @media (max-width: 760px) {
   main { grid-template: "garden" 60dvh "tray" auto "side" 1fr / minmax(0, 1fr); height: auto; min-height: 100dvh; }

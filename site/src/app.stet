@@ -1,10 +1,12 @@
 // The page: the garden, the tray under it, and a panel beside them.
+import widgets/toasts
 import widgets/tooltips
 import ./ui/commands { Toolbar }
 import ./ui/inspector { Inspector }
 import ./ui/orders { Orders }
 import ./ui/stage { Stage }
 import ./ui/tray { Tray }
+import ./ui/wishes { Wishes }
 
 view Page() {
   <main class="dark" on.keydown={commands.press(event)}>
@@ -21,10 +23,12 @@ view Page() {
           ". Tap the garden to set down a dish."
         </p>
       </header>
+      <Wishes/>
       <Orders/>
       <Inspector/>
       <Toolbar/>
     </aside>
+    <toasts.ToastList/>
     <tooltips.Tooltips/>
   </main>
 }

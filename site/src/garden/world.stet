@@ -2,6 +2,7 @@
 import shading { Vec2, vec2 }
 import ../rules/banquet { Banquet, Seat, seat_count }
 import ../rules/food { Mixture }
+import ./court { Court }
 import ./griffin { Griffin, egg_seconds, flock_size }
 import ./kitchen { Kitchen, Menu }
 import ./layout
@@ -16,6 +17,7 @@ pub type World {
   pub readonly banquet: Banquet,
   pub readonly griffins: List<Griffin>,
   pub readonly kitchen: Kitchen,
+  pub readonly court: Court = Court(),
   pub readonly ribbons: Ribbons = Ribbons(),
   pub readonly time: F64 = 0.0,
   dish_ages: Map<Int, F32> = Map(),
@@ -63,6 +65,7 @@ fn World.step(edit self, seconds: F32) {
 }
 
 fn World.replace_with_egg(edit self, seat: Seat) {
+  _ = @court.receive(@banquet.diets[seat])
   @banquet.release(seat)
   @griffins[seat] = Griffin(seat, egg_seconds, generation: @griffins[seat].generation + 1)
 }

@@ -79,3 +79,21 @@ test "ribbons are gold on the way to seed and red on the way to meat, and they f
   world.run(41)
   expect world.ribbons.stitches.all(stitch => stitch.sewn_at > 11.5)
 }
+
+test "each of the Queen's wishes is granted by the right menu, and not by a wrong one" {
+  set_time_limit(2m)
+  var world = World(:closed)
+  menus: List<(Menu, Menu)> = [(:closed, :pure), (:pure, :stew), (:pure, :pilaf), (:pure, :pilaf)]
+  for granted, (wrong, right) in menus {
+    world.change_menu(wrong)
+    world.run(160)
+    expect world.court.granted == granted
+
+    world.change_menu(right)
+    for _ in 0..200 {
+      if world.court.granted == granted { world.run(1) }
+    }
+
+    expect world.court.granted == granted + 1
+  }
+}
