@@ -170,18 +170,24 @@ test "pausing stops a griffin from growing, and hurrying makes it grow four time
   expect tab.is_visible("A fledgling needs 30 seed to 6 meat.")
 }
 
-test "the first flock to leave grants the Queen's first wish" {
+test "the first flock to leave grants the Queen's first wish, to fireworks" {
   set_time_limit(5m)
   tab = open_garden()
   expect tab.is_visible("The Queen wants five noble griffins.") and tab.is_visible("0 granted")
+  expect not has_red_over_the_dome(tab)
 
   wait(17200ms)
   redraw(tab)
   expect tab.is_visible("The Queen is delighted. Now she wants five that are all haunches.")
   expect tab.is_visible("1 granted")
+  expect has_red_over_the_dome(tab)
 
   // New eggs lie in its nest.
   expect hue_at(tab, vec2(-36.1, -24.8)) == :pale
+}
+
+fn has_red_over_the_dome(tab: BrowserTab) -> Bool {
+  List.filled_by(40, k => hue_at(tab, vec2(F32(k) * 0.2 - 4, -68))).has(:red)
 }
 
 test "keys pick a dish, change the watched griffin and open the help" {

@@ -14,6 +14,7 @@ import ./paint { Paint }
 import ./palace
 import ./props { Prop }
 import ./silk
+import ./sparks
 import ./spotlight
 
 // These never move, so they're sent to the GPU once.
@@ -38,6 +39,7 @@ pub fn Scene.draw(self, canvas: HTMLCanvasElement, camera: Camera2d, world: Worl
     )
     draw_bowls(edit pass, world, light, pixel_size)
     anatomy.draw(edit pass, figures_in(world), light, pixel_size)
+    sparks.draw(edit pass, world.bursts, world.time, light, pixel_size)
   })
 }
 

@@ -1,7 +1,9 @@
 // Everything that changes in the garden. None of it is on the GPU, so tests can run it by itself.
 import shading { Vec2, vec2 }
 import ../rules/banquet { Banquet, Seat, seat_count }
+import ../rules/diet { Diet }
 import ../rules/food { Mixture }
+import ./bursts { Burst }
 import ./court { Court }
 import ./griffin { Griffin, egg_seconds, flock_size }
 import ./kitchen { Kitchen, Menu }
@@ -19,6 +21,7 @@ pub type World {
   pub readonly kitchen: Kitchen,
   pub readonly court: Court = Court(),
   pub readonly ribbons: Ribbons = Ribbons(),
+  pub readonly bursts: List<Burst> = [],
   pub readonly time: F64 = 0.0,
   dish_ages: Map<Int, F32> = Map(),
 }
@@ -49,6 +52,7 @@ pub fn World.run(edit self, seconds: F32) {
   steps = (seconds / longest_step).ceil().to_int_clamped()
   for _ in 0..steps { @step(seconds / F32(steps)) }
   @ribbons.drop_faded(@time)
+  @bursts.retain(burst => burst.progress(@time) < 1)
   @dish_ages = Map.of(@banquet.dishes, dish => (dish.id, @age_of_dish(dish.id) + seconds))
 }
 
@@ -58,16 +62,41 @@ fn World.step(edit self, seconds: F32) {
   @time += seconds
   @kitchen.step(edit @banquet, seconds)
   for seat in 0..seat_count {
+    before = @banquet.diets[seat]
     @griffins[seat].step(edit @banquet, seconds)
+    @mark_changes(seat, before)
     @ribbons.follow(@griffins[seat], @time)
     if @griffins[seat].is_gone() { @replace_with_egg(seat) }
   }
 }
 
 fn World.replace_with_egg(edit self, seat: Seat) {
-  _ = @court.receive(@banquet.diets[seat])
+  if @court.receive(@banquet.diets[seat]) { @light_fireworks() }
   @banquet.release(seat)
   @griffins[seat] = Griffin(seat, egg_seconds, generation: @griffins[seat].generation + 1)
+}
+
+// A hatching throws up eggshell, and a bite throws up crumbs.
+fn World.mark_changes(edit self, seat: Seat, before: Diet) {
+  griffin = @griffins[seat]
+  diet = @banquet.diets[seat]
+  if before.age == 0 and diet.age > 0 {
+    @bursts.push(Burst { kind: :eggshell, at: griffin.flight.at - vec2(0, 2), begins: @time })
+  }
+
+  if diet.eaten != before.eaten and griffin.doing is :eating(dish) {
+    at = layout.from_spot(dish.at) - vec2(0, 1.5)
+    @bursts.push(Burst { kind: :crumbs, at, begins: @time, seed: dish.mixture.seed })
+  }
+}
+
+// They go off one after another, at places spread along the palace.
+fn World.light_fireworks(edit self) {
+  for rocket in 0..14 {
+    at = vec2(F32((rocket * 5 + 6) % 13 - 6) * 11, F32(rocket % 3) * 6 - 63)
+    begins = @time + F64(rocket) * 0.4
+    @bursts.push(Burst { kind: :firework, at, begins, seed: [0, 6, 3][rocket % 3] })
+  }
 }
 
 // ## What the player can do
