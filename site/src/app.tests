@@ -190,6 +190,20 @@ fn has_red_over_the_dome(tab: BrowserTab) -> Bool {
   List.filled_by(40, k => hue_at(tab, vec2(F32(k) * 0.2 - 4, -68))).has(:red)
 }
 
+test "a fledgling that's left hungry dreams of seed, and wakes when it's served" {
+  set_time_limit(5m)
+  tab = open_garden()
+  dream = World.under_way().griffins[5].flight.feet() + vec2(-2.2, -6.05)
+  tab.type("The kitchen's menu", "Nothing at all")
+  wait(11s)
+  redraw(tab)
+  expect hue_at(tab, dream) == :gold and hue_at(tab, dream - vec2(0.8, 0.9)) == :pale
+
+  tab.click("Millet")
+  tap(tab, vec2(20, -35))
+  expect hue_at(tab, dream - vec2(0.8, 0.9)) != :pale
+}
+
 test "keys pick a dish, change the watched griffin and open the help" {
   tab = open_tab("/")
   for key in ["d", "a", "a", "n"] { tab.press(key) }

@@ -7,6 +7,7 @@ import ../garden/world { World }
 import ../rules/banquet { Seat }
 import ./anatomy
 import ./bowls { Bowl }
+import ./bubbles
 import ./figure { Figure }
 import ./ground
 import ./light { Light }
@@ -39,6 +40,7 @@ pub fn Scene.draw(self, canvas: HTMLCanvasElement, camera: Camera2d, world: Worl
     )
     draw_bowls(edit pass, world, light, pixel_size)
     anatomy.draw(edit pass, figures_in(world), light, pixel_size)
+    bubbles.draw(edit pass, world, pixel_size)
     sparks.draw(edit pass, world.bursts, world.time, light, pixel_size)
   })
 }
