@@ -44,7 +44,9 @@ h1 { margin-bottom: 4px; font-size: 19px; color: var(--seed); }
 h2 { font-size: 17px; }
 b.seed { color: var(--seed); }
 b.meat { color: var(--meat-text); }
-.toasts { --toasts-inset: auto auto 5.5rem 1rem; }
+dialog { width: 38rem; background: var(--night); border: 1px solid var(--trim); }
+dialog h2 { color: var(--seed); }
+.toasts { --toasts-inset: auto auto 8.5rem 0.5rem; }
 
 @media (max-width: 760px) {
   main { grid-template: "garden" 60dvh "tray" auto "side" 1fr / minmax(0, 1fr); height: auto; min-height: 100dvh; }

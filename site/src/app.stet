@@ -11,6 +11,7 @@ import ./ui/wishes { Wishes }
 view Page() {
   <main class="dark" on.keydown={commands.press(event)}>
     <Stage/>
+    <Toolbar/>
     <Tray/>
     <aside>
       <header>
@@ -26,7 +27,6 @@ view Page() {
       <Wishes/>
       <Orders/>
       <Inspector/>
-      <Toolbar/>
     </aside>
     <toasts.ToastList/>
     <tooltips.Tooltips/>

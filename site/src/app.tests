@@ -204,6 +204,29 @@ test "a fledgling that's left hungry dreams of seed, and wakes when it's served"
   expect hue_at(tab, dream - vec2(0.8, 0.9)) != :pale
 }
 
+test "the accounts add up, and a full dish of stew adds 96 seed and 192 meat to them" {
+  tab = open_tab("/")
+  before = read_accounts(tab)
+  for key in ["a", "a", "s"] { tab.press(key) }
+  after = read_accounts(tab)
+  expect List.filled_by(10, k => after[k] - before[k]) == [96, 192, 0, 0, 0, 0, 0, 0, 96, 192]
+
+  tab.click("Clear")
+  cleared = read_accounts(tab)
+  expect cleared[..2] == [0, 0] and cleared[6..8] == after[..2]
+  for food in 0..2 {
+    expect cleared[2 + food] + cleared[4 + food] + cleared[6 + food] == cleared[8 + food]
+  }
+}
+
+// Each row's seed and then its meat.
+fn read_accounts(tab: BrowserTab) -> List<Int> {
+  tab.click("Accounts")
+  numbers = tab.texts(css("td")).filter_map(cell => cell.replace(",", "").to_int())
+  tab.click("Back to the garden")
+  numbers
+}
+
 test "keys pick a dish, change the watched griffin and open the help" {
   tab = open_tab("/")
   for key in ["d", "a", "a", "n"] { tab.press(key) }

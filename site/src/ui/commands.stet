@@ -2,10 +2,11 @@
 import icons { Icon }
 import widgets/dialog
 import widgets/shortcuts { Command }
+import ./accounts { Accounts }
 import ./game
 import ./help { Help }
 
-type Action = more_seed | more_meat | serve | next_griffin | pause | hurry | help
+type Action = more_seed | more_meat | serve | next_griffin | pause | hurry | accounts | help
 
 const commands: List<Command<Action>> = [
   Command { id: :more_seed, label: "Pick a dish with more seed", keys: "a" },
@@ -14,10 +15,12 @@ const commands: List<Command<Action>> = [
   Command { id: :next_griffin, label: "Watch the next griffin", keys: "n" },
   Command { id: :pause, label: "Pause", keys: "p" },
   Command { id: :hurry, label: "Hurry", keys: "h" },
+  Command { id: :accounts, label: "Accounts", keys: "c" },
   Command { id: :help, label: "How to play", keys: "?" },
 ]
 
 var listener = shortcuts.Listener()
+var shows_accounts = false
 var shows_help = false
 
 pub fn press(event: KeyEvent) {
@@ -32,29 +35,39 @@ fn perform(chosen: Action) {
     :next_griffin => game.watch_next(1)
     :pause => game.toggle_pace(:paused)
     :hurry => game.toggle_pace(:hurried)
+    :accounts => @shows_accounts = true
     :help => @shows_help = true
   }
 }
 
 pub view Toolbar() {
-  <footer>
+  <footer class="toolbar">
     <Tool label="Pause" aria-pressed={game.pace == :paused} on.click={perform(:pause)}>
       <Icon name={icons.pause}/>
     </Tool>
     <Tool label="Hurry" aria-pressed={game.pace == :hurried} on.click={perform(:hurry)}>
       <Icon name={icons.fast_forward}/>
     </Tool>
-    <button class="ghost end" on.click={perform(:help)}>"How to play"</button>
+    <Tool label="Accounts" on.click={perform(:accounts)}><Icon name={icons.scale}/></Tool>
+    <Tool label="How to play" on.click={perform(:help)}><Icon name={icons.book_open}/></Tool>
   </footer>
+  if @shows_accounts {
+    <Leaflet title="Accounts" on.close={@shows_accounts = false}><Accounts/></Leaflet>
+  }
   if @shows_help {
-    <dialog.Dialog aria-label="How to play" on.close={@shows_help = false}>
+    <Leaflet title="How to play" on.close={@shows_help = false}>
       <Help/>
       <shortcuts.Sheet commands={commands}/>
-      <footer>
-        <button class="primary" on.click={@shows_help = false}>"Back to the garden"</button>
-      </footer>
-    </dialog.Dialog>
+    </Leaflet>
   }
+}
+
+view Leaflet(title: Str, children: view(), on.close) {
+  <dialog.Dialog aria-label={title} on.close={on.close()}>
+    <h2>{title}</h2>
+    children()
+    <footer><button class="primary" on.click={on.close()}>"Back to the garden"</button></footer>
+  </dialog.Dialog>
 }
 
 view Tool(label: Str, children: view(), ...button) {

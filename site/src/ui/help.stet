@@ -1,7 +1,6 @@
 // The rules, as the player is told them.
 
 pub view Help() {
-  <h2>"How to play"</h2>
   <p>
     "Each growth spurt raises a griffin’s target for "
     <b class="seed">"seed"</b>
