@@ -45,7 +45,8 @@ h2 { font-size: 17px; }
 b.seed { color: var(--seed); }
 b.meat { color: var(--meat-text); }
 dialog { width: 38rem; background: var(--night); border: 1px solid var(--trim); }
-dialog h2 { color: var(--seed); }
+dialog h2 { margin-bottom: 1rem; color: var(--seed); }
+dialog * { --background: var(--night); --card: var(--night); --popover: var(--night); }
 .toasts { --toasts-inset: auto auto 8.5rem 0.5rem; }
 
 @media (max-width: 760px) {

@@ -73,7 +73,11 @@ test "each fresh ribbon that nothing covers is gold for seed, or red for meat" {
 
 fn is_in_the_open(stitch: Stitch, world: World) -> Bool {
   at = stitch.to.at
+
+  // The watched griffin's ring of sight is drawn over the ribbons, and has flown on a little.
+  from_ring = ((at - world.griffins[10].flight.at).length() - 46).abs()
   stitch.to.across.length() > 0.9
+    and from_ring > 6
     and world.griffins.all(griffin => (griffin.flight.feet() - at).length() > 12)
     and world.banquet.dishes.all(dish => (layout.from_spot(dish.at) - at).length() > 5)
     and world.ribbons.stitches.all(
@@ -132,7 +136,8 @@ test "tapping a griffin marks it, and shows its portrait, its diet and its chart
   expect tab.attribute(css(".target"), "cx") == "123"
     and tab.attribute(css(".eaten"), "cy") == "162"
   expect color_at(tab, feet + vec2(0, 1.77)).b > 170
-  expect portrait_hue(tab, vec2(-2, -1)) == :red and portrait_hue(tab, vec2(-0.5, -2.6)) == :gold
+  expect portrait_hue(tab, vec2(-2.5, -1.2)) == :red
+    and portrait_hue(tab, vec2(-0.6, -3.2)) == :gold
 }
 
 // The sitter's feet are at the origin.
@@ -246,6 +251,31 @@ test "the kitchen says what it's serving" {
   expect tab.is_visible("The cook serves only stew.")
   tab.type("The kitchen's menu", "Nothing at all")
   expect tab.is_visible("The kitchen is shut. It's up to you.")
+}
+
+test "the page fits a phone, where a finger can serve a dish" {
+  set_time_limit(5m)
+  tab = open_garden()
+  tab.resize(390, 800)
+  redraw(tab)
+  expect not tab.overflows_horizontally(css("html"))
+  expect hue_of(tab.color_at(css("#garden"), 60.0, 245.0)) == :green
+
+  tab.finger_down(css("#garden"), 60.0, 246.0)
+  tab.finger_up()
+  redraw(tab)
+  expect hue_of(tab.color_at(css("#garden"), 60.0, 245.0)) == :red
+}
+
+test "the garden and the player's dish come back after the GPU is lost" {
+  set_time_limit(5m)
+  tab = open_garden()
+  tab.click("Pause")
+  tap(tab, vec2(66, 39))
+  tab.lose_gpu(missing_for: 1s)
+  wait(3s)
+  redraw(tab)
+  expect hue_at(tab, vec2(66, 38.6)) == :red and hue_at(tab, vec2(6, 6)) == :blue
 }
 
 test "a browser with no GPU is told so" {

@@ -39,7 +39,7 @@ pub fn draw(edit pass: RenderPass, figures: [Figure], light: Light, pixel_size: 
 
 fn color_at(figure: Figure, place: Vec2, light: Rgb, pixel_size: F32) -> Rgba {
   upright = (place - figure.feet) / vec2(figure.facing, 1) / figure.unit()
-  var paint = Paint(pixel_size / figure.unit(), line: 0.14 / figure.body.frame)
+  var paint = Paint(pixel_size / figure.unit(), line: min(0.15 / figure.unit(), 0.25))
   if figure.lived < 0 {
     paint_egg(edit paint, upright, figure)
   } else {

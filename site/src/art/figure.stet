@@ -26,6 +26,8 @@ pub fn Body.of(diet: Diet) -> Body {
   }
 }
 
+pub fn Body.largest(self) -> F32 { max(@frame, max(@wings, @haunches)) }
+
 // `flap` is the angle of the wingbeat. `lift`, `peck` and `doze` are poses that go from 0 to 1.
 pub data Figure {
   body: Body,
@@ -69,9 +71,7 @@ pub fn Figure.unit(self) -> F32 { @scale * @body.frame }
 
 pub fn Figure.middle(self) -> Vec2 { @feet - vec2(0, 3.5 * @unit()) }
 
-pub fn Figure.quad(self) -> Quad {
-  Quad.square(@middle(), 7.5 * @scale * max(@body.frame, max(@body.wings, @body.haunches)))
-}
+pub fn Figure.quad(self) -> Quad { Quad.square(@middle(), 7.5 * @scale * @body.largest()) }
 
 pub fn Figure.shadow_quad(self) -> Quad { Quad.rectangle(@shadow, vec2(9, 3) * @unit(), 0) }
 

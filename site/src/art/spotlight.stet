@@ -32,7 +32,7 @@ fn mark_at(at: Vec2, figure: Figure, eye: Vec2, pixel_size: F32) -> Rgba {
   paint.color
 }
 
-// Every portrait has the same scale, so a griffin is seen to grow.
+// A small griffin is shown from closer up, but not so close that it isn't seen to grow.
 pub fn draw_portrait(canvas: HTMLCanvasElement, figure: Figure) {
   frame = Frame.new(canvas)
   size = vec2(F32(frame.width) / F32(frame.height), 1) * 12.5
@@ -42,7 +42,7 @@ pub fn draw_portrait(canvas: HTMLCanvasElement, figure: Figure) {
     feet: vec2(0, figure.lift * -0.5),
     shadow: Vec2.zero(),
     facing: 1,
-    scale: 1,
+    scale: 1.1 / figure.body.largest().pow(0.7),
   }
 
   frame.render_to_screen(backdrop.1, (edit pass) => {

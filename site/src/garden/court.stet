@@ -7,8 +7,8 @@ const plump_excess = 30
 pub table Wish | wording: Str                 | hint: Str {
   noble        | "five noble griffins"        | "Let both halves eat their fill."
   haunched     | "five that are all haunches" | "Keep seed scarce as they grow up."
-  plump        | "five plump griffins"        | "Which one dish makes them overeat most?"
   winged       | "five that are all wings"    | "Keep meat scarce as they grow up."
+  plump        | "five plump griffins"        | "Which one dish makes them overeat most?"
 }
 
 // `pleasing` counts the griffins that have suited her present wish.

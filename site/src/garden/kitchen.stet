@@ -25,10 +25,10 @@ pub type Pair = (Mixture, Mixture)
 data Whim { pair: Pair, seconds: F32 }
 
 const whims = [
-  Whim { pair: (:millet, :venison), seconds: 190 },
-  Whim { pair: (:millet, :seed_cake), seconds: 50 },
+  Whim { pair: (:millet, :venison), seconds: 255 },
+  Whim { pair: (:millet, :seed_cake), seconds: 40 },
   Whim { pair: (:seed_cake, :sausage), seconds: 100 },
-  Whim { pair: (:stew, :venison), seconds: 55 },
+  Whim { pair: (:stew, :venison), seconds: 45 },
 ]
 
 // Each lawn has two places, and `dishes` has the id of the dish that was last served in each.

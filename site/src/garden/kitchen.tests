@@ -33,7 +33,7 @@ test "a new menu replaces the kitchen's dishes, and leaves the player's" {
 test "the cook's whim passes, but a menu that was ordered stays" {
   var left_alone = Kitchen(:whim, 1), ordered = Kitchen(:pure, 1)
   var first = Banquet(), second = Banquet()
-  for _ in 0..20 {
+  for _ in 0..27 {
     work(edit left_alone, edit first)
     work(edit ordered, edit second)
   }

@@ -38,12 +38,7 @@ pub view Inspector() {
       <dl>
         <Tally title="Seed" eaten={@diet.eaten.seed} target={@diet.target().seed}/>
         <Tally title="Meat" eaten={@diet.eaten.meat} target={@diet.target().meat}/>
-        <div>
-          <dt>"Build"</dt>
-          <dd>
-            if @diet.age == 0 { "An egg" } else { {@diet.build().title} }
-          </dd>
-        </div>
+        <div><dt>"Build"</dt><dd>{describe_build(@diet)}</dd></div>
       </dl>
     </div>
   </section>
@@ -59,6 +54,13 @@ view Tally(title: Str, eaten: Int, target: Int) {
 
 fn describe_excess(units: Int) -> Text {
   if units == 0 { "just right" } else if units > 0 { "{units} too much" } else { "{-units} short" }
+}
+
+// A young griffin is judged by its last target, since it may not have had time to meet the new one.
+fn describe_build(diet: Diet) -> Text {
+  if diet.age <= 1 { return "Too young" }
+  if diet.age == growth.full_grown { return diet.build().title }
+  Diet { ..diet, age: diet.age - 1 }.build().title
 }
 
 fn describe_stage(diet: Diet) -> Text {
@@ -81,3 +83,6 @@ fn describe_doing(doing: Doing, diet: Diet) -> Text {
 
 expect describe_excess(44) == "44 too much" and describe_excess(-3) == "3 short"
 expect describe_doing(:resting, Diet { age: 1 }) == "Hungry, but no bite in sight would help."
+
+expect describe_build(Diet { age: 1 }) == "Too young"
+  and describe_build(Diet { age: 2 }) == "Stunted"
