@@ -110,3 +110,48 @@ test "hatching throws up eggshell, a bite throws up its own crumbs, and both set
   world.run(9)
   expect world.bursts.is_empty()
 }
+
+// Places go well beyond the garden, and many of the ids belong to no dish.
+type Move =
+  | serve(Mixture, x: i8, y: i8)
+  | drag(id: u8, x: i8, y: i8)
+  | cover(id: u8)
+  | order(Menu)
+  | clear
+
+fn make(edit world: World, move: Move) {
+  match move {
+    :serve(mixture, x, y) => world.serve(mixture, vec2(F32(x), F32(y)))
+    :drag(id, x, y) => world.move_dish(id % 16, vec2(F32(x), F32(y)))
+    :cover(id) => world.toggle_cover(id % 16)
+    :order(menu) => world.change_menu(menu)
+    :clear => world.clear_dishes()
+  }
+}
+
+test "whatever the player does, dishes stay on dry ground and griffins stay near" (
+  moves: List<Move>,
+) {
+  set_time_limit(2m)
+  var world = World(:whim)
+  for move in moves {
+    make(edit world, move)
+    world.run(0.5)
+    for dish in world.banquet.dishes {
+      at = layout.from_spot(dish.at)
+      expect at.x.abs() <= 72 and at.y.abs() <= 41 and at.length() > 15.9
+    }
+
+    expect world.griffins.all(griffin => griffin.flight.at.max_abs_component() < 82)
+  }
+}
+
+test "a dish that's dragged out of sight is no longer fetched" {
+  var world = world_with([(:venison, vec2(-5, -30))])
+  world.run(0.5)
+  expect world.griffins[0].doing is :fetching(_)
+
+  world.move_dish(world.banquet.dishes[0].id, vec2(70, 40))
+  world.run(0.1)
+  expect world.griffins[0].doing == :searching
+}

@@ -31,6 +31,8 @@ pub type Banquet {
       + @diets.sum(diet => diet.eaten.meat)
       + @cleared.meat
       + @flown.meat
+  // However it's fed, no griffin is further from its target than if it had never eaten.
+  claim every diet in @diets { diet.is_no_worse_than_fasting() }
   claim @dishes.size <= max_dishes
 
 pub fn Banquet.new() -> Banquet { Banquet { diets: List.filled(seat_count, Diet {}) } }
@@ -82,6 +84,12 @@ pub fn Banquet.toggle_cover(edit self, id: Int) {
 // ## Griffins
 
 pub fn Banquet.choice(self, seat: Seat, eye: Spot) -> Dish? {
+  claim (result is none)
+    == (every dish in @dishes { not choice.is_tempting(dish, @diets[seat], eye) })
+  claim if result is some(dish) {
+    @dishes.has(dish) and choice.is_best(dish, @diets[seat], eye, @dishes)
+  }
+
   @dishes[try choice.choose(@diets[seat], eye, @dishes)]
 }
 
@@ -116,6 +124,7 @@ pub fn Banquet.bite(edit self, seat: Seat, beak: Spot) -> Mixture? {
   }
 
   claim if result is none { identical(self, old self) }
+  claim @served == old @served and @cleared == old @cleared and @flown == old @flown
   claim every other in 0..seat_count { other == seat or @diets[other] == (old @diets)[other] }
 
   index = try choice.choose(@diets[seat], beak, @dishes)

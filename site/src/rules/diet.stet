@@ -28,6 +28,12 @@ pub fn Diet.is_helped_by(self, mixture: Mixture) -> Bool {
   @gap_after(mixture) < @gap()
 }
 
+pub spec fn Diet.is_no_worse_than_fasting(self) -> Bool {
+  Food { seed, meat } = @target()
+  (seed_gap, meat_gap) = (@eaten.seed - seed, @eaten.meat - meat)
+  seed_gap * seed_gap + meat_gap * meat_gap <= seed * seed + meat * meat
+}
+
 // These are negative while it's short of its target.
 pub fn Diet.excess_seed(self) -> Int { Int(@eaten.seed) - @target().seed }
 pub fn Diet.excess_meat(self) -> Int { Int(@eaten.meat) - @target().meat }

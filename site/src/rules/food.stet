@@ -19,6 +19,8 @@ pub fn Food.times(self, count: Size) -> Food {
 // The square of the distance between two points on a chart of seed against meat. It puts distances
 // in the same order, and is a whole number.
 pub fn Food.gap_to(self, other: Food) -> Int {
+  claim result
+    == (@seed - other.seed) * (@seed - other.seed) + (@meat - other.meat) * (@meat - other.meat)
   claim result >= 0 and (result == 0) == (self == other)
 
   seed: Int = @seed - other.seed
