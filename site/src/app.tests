@@ -1,5 +1,5 @@
 import shading { Vec2, vec2 }
-import test_tabs { BrowserTab, css, open_tab, wait }
+import test_tabs { BrowserTab, becomes_true, css, open_tab, wait }
 import ./art/figure { Body }
 import ./garden/layout
 import ./garden/ribbons { Stitch }
@@ -140,6 +140,29 @@ test "tapping a griffin marks it, and shows its portrait, its diet and its chart
     and portrait_hue(tab, vec2(-0.6, -3.2)) == :gold
 }
 
+test "a griffin raised on pilaf has far more wing, and one raised on stew far more haunch" {
+  set_time_limit(5m)
+  (on_pilaf, on_stew) = (hindquarters_after("pilaf"), hindquarters_after("stew"))
+  expect on_pilaf.count(hue => hue == :gold) > on_stew.count(hue => hue == :gold) * 2
+  expect on_stew.count(hue => hue == :red) * 2 > on_pilaf.count(hue => hue == :red) * 3
+}
+
+// Raises the youngest griffin on one dish, and samples its portrait behind the shoulder.
+fn hindquarters_after(dish: Str) -> List<Hue> {
+  tab = open_garden()
+  for _ in 0..5 { tab.click("Next griffin") }
+  tab.type("The kitchen's menu", "Nothing but {dish}")
+  tab.click("Hurry")
+  wait(28s)
+  expect becomes_true(3s, () => tab.is_visible("Eating {dish}."))
+
+  tab.click("Pause")
+  redraw(tab)
+  hues = List.filled_by(60, k => portrait_hue(tab, vec2(F32(k % 6) + 0.5, F32(k / 6) + 0.5) * -1))
+  tab.close()
+  hues
+}
+
 // The sitter's feet are at the origin.
 fn portrait_hue(tab: BrowserTab, at: Vec2) -> Hue {
   box = tab.bounding_box(css("#portrait"))
@@ -276,6 +299,15 @@ test "the garden and the player's dish come back after the GPU is lost" {
   wait(3s)
   redraw(tab)
   expect hue_at(tab, vec2(66, 38.6)) == :red and hue_at(tab, vec2(6, 6)) == :blue
+}
+
+test "someone who asks for less motion finds the garden paused" {
+  set_time_limit(5m)
+  tab = open_tab("/")
+  expect tab.attribute("Pause", "aria-pressed") == "false"
+  tab.set_reduced_motion(true)
+  tab.reload()
+  expect tab.attribute("Pause", "aria-pressed") == "true"
 }
 
 test "a browser with no GPU is told so" {

@@ -78,3 +78,10 @@ fn paint_cover(edit paint: Paint, at: Vec2) {
   paint.outline(dome, silver * (0.85 - at.x * 0.13 - at.y * 0.08))
   paint.wash(ellipse(at, vec2(-1.3, -1.6), vec2(0.45, 0.8)), ivory, 0.8)
 }
+
+test "a bowl's bottom shows once most of its food has gone" {
+  full = Dish { id: 0, mixture: :venison, at: layout.to_spot(Vec2.zero()) }
+  (by_the_rim, noon) = (vec2(2.3, 0), Light.at(0.0))
+  expect Bowl.of(full, 9).color_at(by_the_rim, noon, 0.1).b < 0.1
+  expect Bowl.of(Dish { ..full, bites: 4 }, 9).color_at(by_the_rim, noon, 0.1).b > 0.5
+}

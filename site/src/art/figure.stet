@@ -14,19 +14,20 @@ const adult_target = growth.target_at(full_grown)
 pub data Body { wings: F32, haunches: F32, frame: F32, paunch: F32 }
 
 // Seed grows the wings and meat the haunches, but the frame between them needs both. Whatever was
-// overeaten also shows in the belly.
+// overeaten shows in the belly, and anything beyond an adult's needs swells its half all the more.
 pub fn Body.of(diet: Diet) -> Body {
   seed = F32(diet.eaten.seed) / F32(adult_target.seed)
   meat = F32(diet.eaten.meat) / F32(adult_target.meat)
   Body {
-    wings: mix(0.3, 1, seed),
-    haunches: mix(0.36, 1, meat),
+    wings: mix(0.3, 1, seed) + max(seed - 1, 0) * 0.5,
+    haunches: mix(0.36, 1, meat) + max(meat - 1, 0) * 1.5,
     frame: mix(0.56, 1, min(seed, meat)),
     paunch: saturate(F32(max(diet.excess_seed(), diet.excess_meat())) / 40),
   }
 }
 
-pub fn Body.largest(self) -> F32 { max(@frame, max(@wings, @haunches)) }
+// How much room it needs, compared with an adult. Haunches don't reach as far as wings do.
+pub fn Body.extent(self) -> F32 { max(@frame, max(@wings, @haunches * 0.8)) }
 
 // `flap` is the angle of the wingbeat. `lift`, `peck` and `doze` are poses that go from 0 to 1.
 pub data Figure {
@@ -71,7 +72,7 @@ pub fn Figure.unit(self) -> F32 { @scale * @body.frame }
 
 pub fn Figure.middle(self) -> Vec2 { @feet - vec2(0, 3.5 * @unit()) }
 
-pub fn Figure.quad(self) -> Quad { Quad.square(@middle(), 7.5 * @scale * @body.largest()) }
+pub fn Figure.quad(self) -> Quad { Quad.square(@middle(), 7.5 * @scale * @body.extent()) }
 
 pub fn Figure.shadow_quad(self) -> Quad { Quad.rectangle(@shadow, vec2(9, 3) * @unit(), 0) }
 

@@ -42,7 +42,7 @@ pub fn draw_portrait(canvas: HTMLCanvasElement, figure: Figure) {
     feet: vec2(0, figure.lift * -0.5),
     shadow: Vec2.zero(),
     facing: 1,
-    scale: 1.1 / figure.body.largest().pow(0.7),
+    scale: 1.1 / figure.body.extent().pow(0.7),
   }
 
   frame.render_to_screen(backdrop.1, (edit pass) => {
