@@ -23,6 +23,13 @@ test "a griffin won't bite the dish at its feet while it can see a better one" {
   expect banquet.bite(0, here) == :venison
 }
 
+test "a bite comes out of the chosen dish, and not another like it" {
+  var banquet = with_griffin_aged(1)
+  for x in [60, 20, 40] { _ = banquet.serve(:stew, Spot { x, y: 0 }) }
+  expect banquet.bite(0, here) == :stew
+  expect banquet.dishes.map(served => served.bites) == [48, 47, 48]
+}
+
 test "of several griffins that want the last bite, only one gets it" {
   var banquet = Banquet(), bites = 0
   for seat in 0..seat_count { banquet.grow(seat) }
