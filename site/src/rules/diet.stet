@@ -6,10 +6,21 @@ pub data Diet { age: Age = 0, eaten: Food = Food {} }
 
 pub fn Diet.target(self) -> Food { growth.target_at(@age) }
 
-pub fn Diet.gap(self) -> Int { @eaten.gap_to(@target()) }
+pub fn Diet.gap(self) -> Int {
+  claim result == squared_miss(@eaten.seed, @eaten.meat, @age)
+
+  @eaten.gap_to(@target())
+}
 
 pub fn Diet.gap_after(self, mixture: Mixture) -> Int {
+  claim result == squared_miss(@eaten.seed + mixture.seed, @eaten.meat + mixture.meat, @age)
+
   @eaten.plus(mixture.bite()).gap_to(@target())
+}
+
+spec fn squared_miss(seed: Int, meat: Int, age: Age) -> Int {
+  target = growth.target_at(age)
+  (target.seed - seed) * (target.seed - seed) + (target.meat - meat) * (target.meat - meat)
 }
 
 pub fn Diet.is_helped_by(self, mixture: Mixture) -> Bool {

@@ -11,6 +11,8 @@ pub type Bites = Int where 1 <= it <= full_bites
 pub data Spot { x: Inches, y: Inches }
 
 pub fn Spot.distance_squared(self, other: Spot) -> Int {
+  claim result == (@x - other.x) * (@x - other.x) + (@y - other.y) * (@y - other.y)
+
   across: Int = @x - other.x
   down: Int = @y - other.y
   across * across + down * down
@@ -29,8 +31,15 @@ pub data Dish {
 pub fn Dish.seed(self) -> Int { @mixture.seed * @bites }
 pub fn Dish.meat(self) -> Int { @mixture.meat * @bites }
 
+// These claims spell out README.md's distances, so that they don't follow a slip in a constant.
 pub fn Dish.is_visible_from(self, eye: Spot) -> Bool {
+  claim result == (not @is_covered and @at.distance_squared(eye) <= 460 * 460)
+
   not @is_covered and @at.distance_squared(eye) <= sight * sight
 }
 
-pub fn Dish.is_in_reach_of(self, beak: Spot) -> Bool { @at.distance_squared(beak) <= reach * reach }
+pub fn Dish.is_in_reach_of(self, beak: Spot) -> Bool {
+  claim result == (@at.distance_squared(beak) <= 100 * 100)
+
+  @at.distance_squared(beak) <= reach * reach
+}

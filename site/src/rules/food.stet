@@ -40,7 +40,13 @@ pub table Mixture | title: Str  | seed: Size | meat: Size {
 }
 
 pub fn Mixture.bite(self) -> Food {
+  claim result.seed == @seed and result.meat == @meat
   claim result.seed + result.meat == bite_units
 
   Food { seed: @seed, meat: @meat }
+}
+
+test "the mixtures run from all seed to all meat, a unit at a time" {
+  expect Mixture.all.map(mixture => "{mixture.title} {mixture.seed}:{mixture.meat}").join(", ")
+    == "Millet 6:0, Seed cake 5:1, Pilaf 4:2, Pie 3:3, Stew 2:4, Sausage 1:5, Venison 0:6"
 }

@@ -36,7 +36,9 @@ fn added_by(stage: Stage, age: Age) -> Food {
   Food { seed: stage.seed, meat: stage.meat }.times(spurts)
 }
 
-// Each spurt asks for more of both, in its stage's proportion.
+// An egg needs nothing, and each spurt asks for more of both, in its stage's proportion.
+claim target_at(0) == Food {}
+
 claim every age in 1..=full_grown {
   target_at(age).seed == target_at(age - 1).seed + stage_at(age).seed
     and target_at(age).meat == target_at(age - 1).meat + stage_at(age).meat
@@ -50,5 +52,7 @@ claim every a: Stage {
 }
 
 expect target_at(0) == Food {}
+expect target_at(1) == Food { seed: 9, meat: 27 }
 expect target_at(4) == Food { seed: 39, meat: 105 }
+expect target_at(7) == Food { seed: 93, meat: 159 }
 expect target_at(full_grown) == Food { seed: 216, meat: 216 }
