@@ -18,7 +18,7 @@ pub type Banquet {
   pub readonly served: Food = Food {},
   pub readonly cleared: Food = Food {},
   pub readonly flown: Food = Food {},
-  next_id: Int = 0,
+  pub readonly next_id: Int = 0,
 } where diets.size == seat_count
   // Each unit that was served is in a dish or a griffin, was cleared away, or has flown off.
   claim @served.seed
@@ -34,21 +34,35 @@ pub type Banquet {
   // However it's fed, no griffin is further from its target than if it had never eaten.
   claim every diet in @diets { diet.is_no_worse_than_fasting() }
   claim @dishes.size <= max_dishes
+  // Ids rise from the oldest dish to the newest, so no two dishes share one.
+  claim every later in 0..@dishes.size {
+    every earlier in 0..later { @dishes[earlier].id < @dishes[later].id }
+  }
+  claim every dish in @dishes { dish.id < @next_id }
 
 pub fn Banquet.new() -> Banquet { Banquet { diets: List.filled(seat_count, Diet {}) } }
 
 // ## Dishes
 
-pub fn Banquet.dish(self, id: Int) -> Dish? { @dishes[try @position_of(id)] }
+pub fn Banquet.dish(self, id: Int) -> Dish? {
+  claim (result is none) == (every dish in @dishes { dish.id != id })
+  claim every dish in @dishes { dish.id != id or result == dish }
+
+  @dishes[try @position_of(id)]
+}
 
 fn Banquet.position_of(self, id: Int) -> Size? { @dishes.find_where(dish => dish.id == id) }
 
 // Sets out a full dish, and returns its id. If there are too many, the oldest is cleared first.
 pub fn Banquet.serve(edit self, mixture: Mixture, at: Spot) -> Int {
-  claim @dishes.last() == Dish { id: result, mixture, at }
+  spec before = old @dishes
+  spec kept = before[if before.size == 40 { 1 } else { 0 }..]
+
+  claim @dishes == kept + [Dish { id: result, mixture, at, bites: 48, is_covered: false }]
+  claim result == old @next_id and @next_id == result + 1
   claim @served.seed == old @served.seed + mixture.seed * full_bites
   claim @served.meat == old @served.meat + mixture.meat * full_bites
-  claim identical(@diets, old @diets)
+  claim identical(@diets, old @diets) and @flown == old @flown
 
   if @dishes.size == max_dishes { @clear_at(0) }
   id = @next_id
@@ -58,8 +72,10 @@ pub fn Banquet.serve(edit self, mixture: Mixture, at: Spot) -> Int {
   id
 }
 
+// Like `move` and `toggle_cover`, this does nothing if the dish has already gone.
 pub fn Banquet.clear(edit self, id: Int) {
-  claim identical(@diets, old @diets)
+  claim @dishes == (old @dishes).filter(dish => dish.id != id)
+  claim identical(self, Banquet { ..old self, dishes: @dishes, cleared: @cleared })
 
   if @position_of(id) is some(index) { @clear_at(index) }
 }
@@ -70,13 +86,21 @@ fn Banquet.clear_at(edit self, index: Size) {
 }
 
 pub fn Banquet.move(edit self, id: Int, to: Spot) {
-  claim identical(@diets, old @diets)
+  claim @dishes
+    == (old @dishes).map(dish => if dish.id == id { Dish { ..dish, at: to } } else { dish })
+  claim identical(self, Banquet { ..old self, dishes: @dishes })
 
   if @position_of(id) is some(index) { @dishes[index].at = to }
 }
 
 pub fn Banquet.toggle_cover(edit self, id: Int) {
-  claim identical(@diets, old @diets)
+  claim @dishes == (old @dishes).map(dish => if dish.id == id {
+    Dish { ..dish, is_covered: not dish.is_covered }
+  } else {
+    dish
+  })
+
+  claim identical(self, Banquet { ..old self, dishes: @dishes })
 
   if @position_of(id) is some(index) { @dishes[index].is_covered = not @dishes[index].is_covered }
 }

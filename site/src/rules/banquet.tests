@@ -61,3 +61,25 @@ test "one dish too many clears the oldest" {
   expect banquet.dish(oldest) is none
   expect banquet.cleared == Food { seed: 288, meat: 0 }
 }
+
+test "a covered dish stays hidden when it's moved" {
+  var banquet = with_griffin_aged(1)
+  venison = banquet.serve(:venison, Spot { x: 300, y: 0 })
+  banquet.toggle_cover(venison)
+  banquet.move(venison, here)
+  expect banquet.bite(0, here) is none
+
+  banquet.toggle_cover(venison)
+  expect banquet.bite(0, here) == :venison
+}
+
+test "the id of a dish that has gone doesn't reach the one that's served next" {
+  var banquet = Banquet()
+  gone = banquet.serve(:stew, here)
+  banquet.clear(gone)
+  pie = banquet.serve(:pie, here)
+  banquet.move(gone, Spot { x: 300, y: 0 })
+  banquet.toggle_cover(gone)
+  banquet.clear(gone)
+  expect banquet.dishes == [Dish { id: pie, mixture: :pie, at: here }]
+}
