@@ -122,6 +122,7 @@ pub fn Banquet.choice(self, seat: Seat, eye: Spot) -> Dish? {
 pub fn Banquet.bite(edit self, seat: Seat, beak: Spot) -> Mixture? {
   spec before = old @diets[seat]
   spec menu = old @dishes
+  spec chosen = old @choice(seat, beak)
 
   claim if result is some(mixture) {
     any dish in menu {
@@ -129,6 +130,13 @@ pub fn Banquet.bite(edit self, seat: Seat, beak: Spot) -> Mixture? {
         and dish.is_in_reach_of(beak)
         and choice.is_best(dish, before, beak, menu)
     }
+  }
+
+  // The bite comes out of the very dish that it chose. That goes if it's empty, and no other
+  // changes.
+  claim (result is not none) == (chosen is some(dish) and dish.is_in_reach_of(beak))
+  claim if result is some(mixture) and chosen is some(bitten) {
+    mixture == bitten.mixture and @dishes == after_a_bite_of(bitten, menu)
   }
 
   // It swallows the whole mixture, and ends up closer to its target.
@@ -148,7 +156,7 @@ pub fn Banquet.bite(edit self, seat: Seat, beak: Spot) -> Mixture? {
   }
 
   claim if result is none { identical(self, old self) }
-  claim @served == old @served and @cleared == old @cleared and @flown == old @flown
+  claim identical(self, Banquet { ..old self, diets: @diets, dishes: @dishes })
   claim every other in 0..seat_count { other == seat or @diets[other] == (old @diets)[other] }
 
   index = try choice.choose(@diets[seat], beak, @dishes)
@@ -160,10 +168,21 @@ pub fn Banquet.bite(edit self, seat: Seat, beak: Spot) -> Mixture? {
   mixture
 }
 
+spec fn after_a_bite_of(bitten: Dish, menu: [Dish]) -> [Dish] {
+  if bitten.bites == 1 { return menu.filter(dish => dish.id != bitten.id) }
+  menu.map(dish => if dish.id == bitten.id {
+    Dish { ..bitten, bites: bitten.bites - 1 }
+  } else {
+    dish
+  })
+}
+
 // Gives a griffin a growth spurt, which raises its target.
 pub fn Banquet.grow(edit self, seat: Seat) {
   claim @diets[seat].age == min(old @diets[seat].age + 1, full_grown)
-  claim every other in 0..seat_count { @diets[other].eaten == (old @diets)[other].eaten }
+  claim @diets[seat].eaten == old @diets[seat].eaten
+  claim every other in 0..seat_count { other == seat or @diets[other] == (old @diets)[other] }
+  claim identical(self, Banquet { ..old self, diets: @diets })
 
   if @diets[seat].age < full_grown { @diets[seat].age += 1 }
 }
@@ -172,6 +191,7 @@ pub fn Banquet.grow(edit self, seat: Seat) {
 pub fn Banquet.release(edit self, seat: Seat) {
   claim @diets[seat] == Diet {}
   claim every other in 0..seat_count { other == seat or @diets[other] == (old @diets)[other] }
+  claim identical(self, Banquet { ..old self, diets: @diets, flown: @flown })
 
   @flown = @flown.plus(@diets[seat].eaten)
   @diets[seat] = Diet {}

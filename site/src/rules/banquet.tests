@@ -30,6 +30,14 @@ test "a bite comes out of the chosen dish, and not another like it" {
   expect banquet.dishes.map(served => served.bites) == [48, 47, 48]
 }
 
+test "of two dishes that tie in every way, it bites the one that it chose" {
+  var banquet = with_griffin_aged(1)
+  for x in [20, -20] { _ = banquet.serve(:stew, Spot { x, y: 0 }) }
+  chosen = banquet.choice(0, here) else panic("it chose nothing")
+  expect banquet.bite(0, here) == :stew
+  expect banquet.dish(chosen.id)?.bites == 47
+}
+
 test "of several griffins that want the last bite, only one gets it" {
   var banquet = Banquet(), bites = 0
   for seat in 0..seat_count { banquet.grow(seat) }
