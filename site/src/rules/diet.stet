@@ -50,7 +50,11 @@ pub fn Diet.excess_seed(self) -> Int { Int(@eaten.seed) - @target().seed }
 pub fn Diet.excess_meat(self) -> Int { Int(@eaten.meat) - @target().meat }
 
 // Whether either half is short of a whole bite.
-pub fn Diet.is_hungry(self) -> Bool { min(@excess_seed(), @excess_meat()) <= -bite_units }
+pub fn Diet.is_hungry(self) -> Bool {
+  claim result == (@eaten.seed + 6 <= @target().seed or @eaten.meat + 6 <= @target().meat)
+
+  min(@excess_seed(), @excess_meat()) <= -bite_units
+}
 
 pub table Build | title: Str {
   noble         | "Noble"
@@ -61,6 +65,9 @@ pub table Build | title: Str {
 
 // A half has thrived if it's had four fifths of what it needs.
 pub fn Diet.build(self) -> Build {
+  claim (result is :noble | :winged) == (@eaten.seed * 100 >= @target().seed * 80)
+  claim (result is :noble | :haunched) == (@eaten.meat * 100 >= @target().meat * 80)
+
   target = @target()
   build_of(@eaten.seed * 5 >= target.seed * 4, @eaten.meat * 5 >= target.meat * 4)
 }
