@@ -2,7 +2,7 @@
 import math { tau }
 import random { Rng }
 import shading { Vec2, direction, vec2 }
-import ../rules/banquet { Banquet }
+import ../rules/banquet { Banquet, max_dishes }
 import ../rules/food { Mixture }
 import ./layout { lawn_count }
 
@@ -40,6 +40,7 @@ pub type Kitchen {
   until_whim: F32 = whims[0].seconds,
   rng: Rng,
 }
+  claim 0 <= @whim < whims.size
 
 pub fn Kitchen.new(menu: Menu, seed: Int) -> Kitchen { Kitchen { menu, rng: random.new(seed) } }
 
@@ -54,18 +55,62 @@ pub fn Kitchen.serving(self) -> Pair? {
   }
 }
 
+// What each menu's title promises.
+spec fn Kitchen.offers(self, mixture: Mixture) -> Bool {
+  match @menu {
+    :whim => mixture == whims[@whim].pair.0 or mixture == whims[@whim].pair.1
+    :pure => mixture is :millet | :venison
+    :pilaf => mixture == :pilaf
+    :pie => mixture == :pie
+    :stew => mixture == :stew
+    :closed => false
+  }
+}
+
+pub spec fn Kitchen.owns(self, id: Int) -> Bool { @dishes.has(some(id)) }
+
 pub fn Kitchen.change_menu(edit self, menu: Menu, edit banquet: Banquet) {
+  claim @menu == menu and @dishes == old @dishes
+  claim every dish in old banquet.dishes { @owns(dish.id) or banquet.dishes.has(dish) }
+  claim every dish in banquet.dishes { not @owns(dish.id) and (old banquet.dishes).has(dish) }
+  claim identical(banquet.diets, old banquet.diets)
+
   @menu = menu
   @clear_own_dishes(edit banquet)
 }
 
 fn Kitchen.clear_own_dishes(self, edit banquet: Banquet) {
   for served in @dishes {
+    // If any has gone then the garden isn't full, so the next one served won't push another out.
+    invariant banquet.dishes == old banquet.dishes or banquet.dishes.size < old banquet.dishes.size
+
     if served is some(id) { banquet.clear(id) }
   }
 }
 
 pub fn Kitchen.step(edit self, edit banquet: Banquet, seconds: F32) {
+  spec before = old banquet.dishes
+
+  // Each dish that it adds is on the menu, and those are the only ones that it comes to own.
+  claim every dish in banquet.dishes {
+    before.has(dish) or (@offers(dish.mixture) and @owns(dish.id))
+  }
+
+  claim every id: Int {
+    if @owns(id) {
+      (old self).owns(id) or old banquet.next_id <= id < banquet.next_id
+    }
+  }
+
+  // It leaves the player's dishes alone, except that a full garden loses its oldest.
+  claim every dish in before {
+    (old self).owns(dish.id)
+      or banquet.dishes.has(dish)
+      or (before.size == max_dishes and dish == before[0])
+  }
+
+  claim @menu == old @menu and identical(banquet.diets, old banquet.diets)
+
   if @menu == :whim { @until_whim -= seconds }
   if @until_whim <= 0 {
     @whim = (@whim + 1) % whims.size
