@@ -3,7 +3,9 @@
 import math { tau }
 import shading { Vec2, direction, saturate, vec2 }
 import ../rules/banquet { Banquet, Seat, seat_count }
-import ../rules/dish { Dish }
+import ../rules/choice
+import ../rules/diet { Diet }
+import ../rules/dish { Dish, Spot }
 import ../rules/food { Food }
 import ../rules/growth { full_grown }
 import ./flight { Flight }
@@ -51,6 +53,15 @@ pub fn Griffin.name(self) -> Text { names.numbered(@generation * seat_count + @s
 pub fn Griffin.is_gone(self) -> Bool { @lived >= youth_seconds + farewell_seconds }
 
 pub fn Griffin.step(edit self, edit banquet: Banquet, seconds: F32) {
+  spec eye = layout.to_spot(old @flight.at)
+
+  claim @lived < 0 or follows_the_rule(@doing, banquet.diets[@seat], eye, banquet.dishes)
+  claim explains(@doing, old banquet.diets[@seat].eaten, banquet.diets[@seat].eaten)
+  claim @seat == old @seat
+  claim every other in 0..seat_count {
+    other == @seat or banquet.diets[other] == (old banquet.diets)[other]
+  }
+
   @lived += seconds
   @chewing = max(@chewing - seconds, 0)
   is_settled = @doing is :resting and @flight.lift < 0.1
@@ -72,6 +83,24 @@ pub fn Griffin.step(edit self, edit banquet: Banquet, seconds: F32) {
   } else {
     @rest(seconds)
   }
+}
+
+// It only flies to the best dish in sight, and only searches or rests if no bite would help.
+spec fn follows_the_rule(doing: Doing, diet: Diet, eye: Spot, dishes: [Dish]) -> Bool {
+  match doing {
+    :fetching(dish) => dishes.has(dish) and choice.is_best(dish, diet, eye, dishes)
+    :searching | :resting => every dish in dishes { not choice.is_tempting(dish, diet, eye) }
+    :eating(_) | :leaving => true
+    :in_egg => false
+  }
+}
+
+// It takes at most one bite at a time, of the mixture that it's seen to be eating.
+spec fn explains(doing: Doing, before: Food, after: Food) -> Bool {
+  after == before
+    or (doing is :eating(dish)
+      and after.seed == before.seed + dish.mixture.seed
+      and after.meat == before.meat + dish.mixture.meat)
 }
 
 fn Griffin.fetch(edit self, dish: Dish, edit banquet: Banquet, seconds: F32) {

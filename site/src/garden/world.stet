@@ -25,6 +25,13 @@ pub type World {
   pub readonly time: F64 = 0.0,
   dish_ages: Map<Int, F32> = Map(),
 }
+  // Each griffin eats for its own seat.
+  claim @griffins.size == seat_count
+    and every seat in 0..seat_count { @griffins[seat].seat == seat }
+  // The kitchen holds no id that a later dish could be given.
+  claim every id: Int {
+    if @kitchen.owns(id) { id < @banquet.next_id }
+  }
 
 // A garden with only eggs in it.
 pub fn World.new(menu: Menu, seed: Int = 1) -> World {
@@ -71,6 +78,12 @@ fn World.step(edit self, seconds: F32) {
 }
 
 fn World.replace_with_egg(edit self, seat: Seat) {
+  spec leaver = old @banquet.diets[seat]
+
+  // The Queen judges the griffin that left, and not the egg that follows it.
+  claim (@court != old @court) == court.is_wanted(leaver, old @court.wish())
+  claim @banquet.diets[seat] == Diet {} and @griffins[seat].doing == :in_egg
+
   if @court.receive(@banquet.diets[seat]) { @light_fireworks() }
   @banquet.release(seat)
   @griffins[seat] = Griffin(seat, egg_seconds, generation: @griffins[seat].generation + 1)
@@ -102,17 +115,36 @@ fn World.light_fireworks(edit self) {
 // ## What the player can do
 
 pub fn World.serve(edit self, mixture: Mixture, at: Vec2) {
+  claim @banquet.dishes.last() is some(dish)
+    and dish.mixture == mixture
+    and not @kitchen.owns(dish.id)
+
   _ = @banquet.serve(mixture, layout.spot_for_dish(at))
 }
 
 pub fn World.change_menu(edit self, menu: Menu) { @kitchen.change_menu(menu, edit @banquet) }
 
-pub fn World.move_dish(edit self, id: Int, to: Vec2) { @banquet.move(id, layout.spot_for_dish(to)) }
+pub fn World.move_dish(edit self, id: Int, to: Vec2) {
+  claim @banquet.dishes == banquet.after_moving(id, layout.spot_for_dish(to), old @banquet.dishes)
 
-pub fn World.toggle_cover(edit self, id: Int) { @banquet.toggle_cover(id) }
+  @banquet.move(id, layout.spot_for_dish(to))
+}
+
+pub fn World.toggle_cover(edit self, id: Int) {
+  claim @banquet.dishes == banquet.after_toggling(id, old @banquet.dishes)
+
+  @banquet.toggle_cover(id)
+}
 
 pub fn World.clear_dishes(edit self) {
-  for id in @banquet.dishes.map(dish => dish.id) { @banquet.clear(id) }
+  claim @banquet.dishes.is_empty() and identical(@banquet.diets, old @banquet.diets)
+
+  ids = @banquet.dishes.map(dish => dish.id)
+  for done, id in ids {
+    invariant every dish in @banquet.dishes { ids[done..].has(dish.id) }
+
+    @banquet.clear(id)
+  }
 }
 
 const touch_radius: F32 = 4

@@ -86,23 +86,27 @@ fn Banquet.clear_at(edit self, index: Size) {
 }
 
 pub fn Banquet.move(edit self, id: Int, to: Spot) {
-  claim @dishes
-    == (old @dishes).map(dish => if dish.id == id { Dish { ..dish, at: to } } else { dish })
+  claim @dishes == after_moving(id, to, old @dishes)
   claim identical(self, Banquet { ..old self, dishes: @dishes })
 
   if @position_of(id) is some(index) { @dishes[index].at = to }
 }
 
-pub fn Banquet.toggle_cover(edit self, id: Int) {
-  claim @dishes == (old @dishes).map(dish => if dish.id == id {
-    Dish { ..dish, is_covered: not dish.is_covered }
-  } else {
-    dish
-  })
+pub spec fn after_moving(id: Int, to: Spot, dishes: [Dish]) -> [Dish] {
+  dishes.map(dish => if dish.id == id { Dish { ..dish, at: to } } else { dish })
+}
 
+pub fn Banquet.toggle_cover(edit self, id: Int) {
+  claim @dishes == after_toggling(id, old @dishes)
   claim identical(self, Banquet { ..old self, dishes: @dishes })
 
   if @position_of(id) is some(index) { @dishes[index].is_covered = not @dishes[index].is_covered }
+}
+
+pub spec fn after_toggling(id: Int, dishes: [Dish]) -> [Dish] {
+  dishes.map(dish => {
+    if dish.id == id { Dish { ..dish, is_covered: not dish.is_covered } } else { dish }
+  })
 }
 
 // ## Griffins
