@@ -155,3 +155,37 @@ test "a dish that's dragged out of sight is no longer fetched" {
   world.run(0.1)
   expect world.griffins[0].doing == :searching
 }
+
+type Scattered = List<(Mixture, i8, i8)> where it.size <= 6
+
+// The most seconds, in all, that any griffin spends flying to one dish while its needs and the
+// dishes stay the same.
+fn longest_errand(dishes: Scattered) -> F32 {
+  var world = world_with(dishes.map(((mixture, x, y)) => (mixture, vec2(F32(x), F32(y)))))
+  var ticks = Map<(Seat, Diet, Int, Int), Int>()
+  for _ in 0..600 {
+    world.run(0.25)
+    for griffin in world.griffins {
+      :fetching(dish) = griffin.doing else continue
+      errand = (griffin.seat, world.banquet.diets[griffin.seat], dish.id, world.banquet.dishes.size)
+      ticks.get_or_insert(errand, 0) += 1
+    }
+  }
+
+  F32(ticks.values().max() else 0) * 0.25
+}
+
+// A griffin that dithered between dishes, or landed out of reach, would starve and keep every
+// claim.
+test "wherever dishes stand, no griffin takes over three seconds to reach one" (dishes: Scattered) {
+  set_time_limit(2m)
+  expect longest_errand(dishes) <= 3
+}
+
+test "a griffin that keeps sighting a better dish still loses no time on the way to each" {
+  dishes: Scattered = [
+    (:seed_cake, 6, 25), (:sausage, 23, -37), (:millet, 17, 29), (:stew, 46, -2),
+    (:sausage, -39, 0),
+  ]
+  expect 2 <= longest_errand(dishes) <= 3
+}
