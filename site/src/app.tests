@@ -4,7 +4,7 @@ import ./art/figure { Body }
 import ./garden/layout
 import ./garden/ribbons { Stitch }
 import ./garden/world { World }
-import ./looking { Hue, color_at, drag, hue_at, hue_of, open_garden, redraw, tap }
+import ./looking { Hue, color_at, drag, hue_at, hue_of, hurry_through, open_garden, redraw, tap }
 
 with test_tabs
 
@@ -161,6 +161,26 @@ fn hindquarters_after(dish: Str) -> List<Hue> {
   hues = List.filled_by(60, k => portrait_hue(tab, vec2(F32(k % 6) + 0.5, F32(k / 6) + 0.5) * -1))
   tab.close()
   hues
+}
+
+// Nutmeg is lean at first, and 52 seconds of pilaf take it to 33 seed too much.
+test "a griffin that overeats is seen to grow a belly" {
+  set_time_limit(5m)
+  tab = open_garden()
+  for _ in 0..5 { tab.click("Next griffin") }
+  redraw(tab)
+  lean = depth_of_belly(tab)
+
+  tab.type("The kitchen's menu", "Nothing but pilaf")
+  hurry_through(tab, 52s)
+  expect tab.texts(css("#inspector dd"))
+    == ["96 of 63", "33 too much", "90 of 153", "63 short", "All wings"]
+  expect lean <= 5 and depth_of_belly(tab) >= 10
+}
+
+// How much red fur shows between the sitter's legs, in tenths of a unit.
+fn depth_of_belly(tab: BrowserTab) -> Int {
+  List.filled_by(30, k => portrait_hue(tab, vec2(-0.1, F32(k) * 0.1 - 2))).count(hue => hue == :red)
 }
 
 // The sitter's feet are at the origin.

@@ -22,6 +22,17 @@ pub fn redraw(tab: BrowserTab) {
   tab.set_gpu_drawing(false)
 }
 
+// Lets that much of the garden's time pass in as few frames as it can, and then pauses it.
+pub fn hurry_through(tab: BrowserTab, time: Duration) {
+  tab.set_frame_rate(4)
+  tab.click("Hurry")
+  wait(time / 4)
+  tab.click("Pause")
+  tab.set_frame_rate(10)
+  wait(250ms)
+  redraw(tab)
+}
+
 // Where a place in the garden should be on the canvas, when the whole garden is in view.
 pub fn pixel_of(tab: BrowserTab, at: Vec2) -> (F64, F64) {
   box = tab.bounding_box(garden())
