@@ -1,5 +1,5 @@
 import shading { Vec2, vec2 }
-import test_tabs { BrowserTab, becomes_true, css, open_tab, wait }
+import test_tabs { BrowserTab, TestColor, becomes_true, css, open_tab, wait }
 import ./art/figure { Body }
 import ./garden/layout
 import ./garden/ribbons { Stitch }
@@ -85,6 +85,34 @@ fn is_in_the_open(stitch: Stitch, world: World) -> Bool {
         or other.sewn_at < stitch.sewn_at
         or (other.to.at - at).length() > 2
     )
+}
+
+test "the ribbon to seed cake is nearly gold, and the ribbon to stew is a reddish orange" {
+  set_time_limit(5m)
+  expect 66 <= goldness_of_ribbon_to("Seed cake") <= 75
+  expect 35 <= goldness_of_ribbon_to("Stew") <= 47
+}
+
+// Lures Nutmeg's flock over the left-hand path, and gives the green of the brightest ribbon there
+// as a percentage of its red. That would be 22 for pure red, and 76 for pure gold.
+fn goldness_of_ribbon_to(dish: Str) -> Int {
+  tab = open_garden()
+  expect reddest_on_the_path(tab).r < 150
+
+  tab.type("The kitchen's menu", "Nothing at all")
+  tab.click(dish)
+  tap(tab, vec2(-16, -26))
+  wait(4s)
+  redraw(tab)
+  color = reddest_on_the_path(tab)
+  expect color.r > 150
+  tab.close()
+  color.g * 100 / color.r
+}
+
+fn reddest_on_the_path(tab: BrowserTab) -> TestColor {
+  List.filled_by(70, k => color_at(tab, vec2(F32(k) * 0.4 - 41, -3.5))).max_by(color => color.r)
+    else panic("no samples")
 }
 
 test "at night the lawns are dark, and the lanterns and the palace are lit" {

@@ -49,3 +49,15 @@ fn Strip.color_at(self, offset: F32, light: Light, pixel_size: F32) -> Rgba {
   cover = saturate((@half_width() - abs(offset)) / pixel_size + 0.5)
   (tint(@seed_share) * sheen * (1 - hem * 0.75)).with_alpha(cover * smoothstep(0, 0.5, @freshness))
 }
+
+test "each further unit of seed in a bite turns a ribbon from red toward gold" {
+  knot = Knot { at: Vec2.zero(), across: vec2(0, 1) }
+  goldness = List.filled_by(7, seed => {
+    stitch = Stitch { from: knot, to: knot, seed_share: F32(seed) / 6, sewn_at: 0.0 }
+    color = Strip.of(stitch, 1.0).color_at(0, Light.at(0.0), 0.1)
+    color.g / color.r
+  })
+
+  for seed in 1..7 { expect goldness[seed] > goldness[seed - 1] }
+  expect goldness[1] < 0.1 and 0.2 < goldness[3] < 0.35 and goldness[5] > 0.45
+}

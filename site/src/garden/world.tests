@@ -80,6 +80,16 @@ test "ribbons are gold on the way to seed and red on the way to meat, and they f
   expect world.ribbons.stitches.all(stitch => stitch.sewn_at > 11.5)
 }
 
+test "the ribbon to a mixture has that mixture's share of seed" {
+  mixture = each(Mixture.all)
+  var world = world_with([(mixture, vec2(-10, -23))])
+  world.run(3)
+  expect world.ribbons.stitches.size > 50
+  expect world.ribbons.stitches.all(
+    stitch => (stitch.seed_share * 6 - F32(mixture.seed)).abs() < 0.001
+  )
+}
+
 test "each of the Queen's wishes is granted by the right menu, and not by a wrong one" {
   set_time_limit(2m)
   var world = World(:closed)
