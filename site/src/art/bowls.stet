@@ -2,7 +2,7 @@
 import shading { Quad, Rgba, Vec2, abs, cos, direction, saturate, sqrt, srgb, vec2 }
 import ../garden/layout
 import ../rules/dish { Dish, full_bites }
-import ../rules/food { bite_units }
+import ../rules/food { Mixture, bite_units }
 import ./light { Light }
 import ./paint { Paint, gold, ink, ivory, red, tint }
 import ./shapes { angle_of, circle, ellipse }
@@ -84,4 +84,17 @@ test "a bowl's bottom shows once most of its food has gone" {
   (by_the_rim, noon) = (vec2(2.3, 0), Light.at(0.0))
   expect Bowl.of(full, 9).color_at(by_the_rim, noon, 0.1).b < 0.1
   expect Bowl.of(Dish { ..full, bites: 4 }, 9).color_at(by_the_rim, noon, 0.1).b > 0.5
+}
+
+test "the more seed a mixture has, the more of its bowl is gold" {
+  golds = Mixture.all.map(mixture => {
+    bowl = Bowl.of(Dish { id: 0, mixture, at: layout.to_spot(Vec2.zero()) }, 9)
+    List
+      .filled_by(600, k => vec2(F32(k % 30) * 0.2 - 3, F32(k / 30) * 0.2 - 2))
+      .map(at => bowl.color_at(at, Light.at(0.0), 0.02))
+      .count(color => color.g > color.r * 0.45 and color.b < color.r * 0.1)
+  })
+
+  for next in 1..golds.size { expect golds[next] < golds[next - 1] }
+  expect golds.last() == 0
 }
