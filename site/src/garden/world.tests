@@ -51,6 +51,36 @@ test "a griffin grows up, flies away with what it ate, and leaves an egg" {
   expect world.banquet.flown == Food { seed: 144, meat: 144 }
 }
 
+test "a griffin that's never fed still has a spurt every twelve seconds, and pleases nobody" {
+  var world = World(:closed)
+  for age in 1..=12 {
+    for seconds in [0.5, 11.0] {
+      world.run(F32(seconds))
+      expect world.banquet.diets[0] == Diet { age }
+    }
+
+    world.run(0.5)
+  }
+
+  world.run(8)
+  expect world.griffins[0].generation == 1 and world.court == Court()
+}
+
+test "over an hour, no two griffins share a name, and each one's chart has its own bites" {
+  set_time_limit(2m)
+  var world = World(:whim)
+  for _ in 0..360 {
+    world.run(10)
+    expect Set.of(world.griffins.map(griffin => griffin.name())).size == seat_count
+    for seat, griffin in world.griffins {
+      expect griffin.history.last() == world.banquet.diets[seat].eaten
+      for bites, eaten in griffin.history { expect eaten.seed + eaten.meat == bites * 6 }
+    }
+  }
+
+  expect world.griffins[0].generation == 23
+}
+
 fn flock_raised_on(menu: Menu) -> List<Diet> {
   var world = World(menu)
   world.run(144)
@@ -154,6 +184,13 @@ test "whatever the player does, dishes stay on dry ground and griffins stay near
 
     expect world.griffins.all(griffin => griffin.flight.at.max_abs_component() < 82)
   }
+}
+
+test "a touch picks the nearer of two dishes, and none if it misses both" {
+  world = world_with([(:millet, vec2(30, 20)), (:venison, vec2(33, 20))])
+  ids = world.banquet.dishes.map(dish => dish.id)
+  expect world.dish_near(vec2(31, 20)) == ids[0] and world.dish_near(vec2(32, 20)) == ids[1]
+  expect world.dish_near(vec2(38, 20)) is none
 }
 
 test "a dish that's dragged out of sight is no longer fetched" {
