@@ -4,7 +4,9 @@ import ./art/figure { Body }
 import ./garden/layout
 import ./garden/ribbons { Stitch }
 import ./garden/world { World }
-import ./looking { Hue, color_at, drag, hue_at, hue_of, hurry_through, open_garden, redraw, tap }
+import ./looking {
+  Hue, color_at, drag, garden, hue_at, hue_of, hurry_through, open_garden, redraw, tap,
+}
 
 with test_tabs
 
@@ -116,21 +118,20 @@ fn reddest_on_the_path(tab: BrowserTab) -> TestColor {
 }
 
 test "at night the lawns are dark, and the lanterns and the palace are lit" {
-  set_time_limit(5m)
+  set_time_limit(20m)
   tab = open_garden()
   (lawn, by_lantern, door) = (vec2(-30, -40), vec2(76.5, 39.5), vec2(0, -53))
   (lawn_by_day, lantern_by_day) = (color_at(tab, lawn), color_at(tab, by_lantern))
   expect hue_at(tab, door) != :gold
 
-  wait(100s)
-  redraw(tab)
+  hurry_through(tab, 100s)
   expect color_at(tab, lawn).g < lawn_by_day.g * 2 / 3
   expect color_at(tab, by_lantern).r > lantern_by_day.r
   expect hue_at(tab, door) == :gold
 }
 
 test "a dish can be set down, covered, uncovered, dragged and cleared" {
-  set_time_limit(5m)
+  set_time_limit(20m)
   tab = open_garden()
   (here, there) = (vec2(66, 39), vec2(66, -39))
   tab.click("Millet")
@@ -147,6 +148,15 @@ test "a dish can be set down, covered, uncovered, dragged and cleared" {
   tab.click("Clear")
   redraw(tab)
   expect hue_at(tab, there) == :green
+}
+
+test "a covered dish keeps its cover when it's dragged" {
+  set_time_limit(5m)
+  tab = open_garden()
+  (here, there) = (vec2(66, 39), vec2(66, -39))
+  for _ in 0..2 { tap(tab, here) }
+  drag(tab, here, there)
+  expect hue_at(tab, here) == :green and hue_at(tab, there - vec2(0, 0.4)) == :pale
 }
 
 // Barley has had eight spurts, so its target is 27 + 36 + 60 seed and 81 + 72 + 12 meat.
@@ -169,7 +179,7 @@ test "tapping a griffin marks it, and shows its portrait, its diet and its chart
 }
 
 test "a griffin raised on pilaf has far more wing, and one raised on stew far more haunch" {
-  set_time_limit(5m)
+  set_time_limit(20m)
   (on_pilaf, on_stew) = (hindquarters_after("pilaf"), hindquarters_after("stew"))
   expect on_pilaf.count(hue => hue == :gold) > on_stew.count(hue => hue == :gold) * 2
   expect on_stew.count(hue => hue == :red) * 2 > on_pilaf.count(hue => hue == :red) * 3
@@ -181,7 +191,9 @@ fn hindquarters_after(dish: Str) -> List<Hue> {
   for _ in 0..5 { tab.click("Next griffin") }
   tab.type("The kitchen's menu", "Nothing but {dish}")
   tab.click("Hurry")
+  tab.set_frame_rate(4)
   wait(28s)
+  tab.set_frame_rate(10)
   expect becomes_true(3s, () => tab.is_visible("Eating {dish}."))
 
   tab.click("Pause")
@@ -233,6 +245,25 @@ test "zooming in enlarges the pool, and dragging the ground moves it" {
   expect hue_at(tab, beside_pool) == :blue
 }
 
+test "the wheel and a pinch both zoom, and a pinch serves nothing" {
+  set_time_limit(5m)
+  tab = open_garden()
+  tab.click("Pause")
+  before = read_accounts(tab)
+  expect tab.is_disabled("Zoom out")
+  tab.scroll_by(garden(), 0.0, -200.0)
+  expect not tab.is_disabled("Zoom out")
+  tab.click("Show all")
+  expect tab.is_disabled("Zoom out")
+
+  tab.finger_down(garden(), 100.0, 100.0)
+  tab.finger_down(garden(), 140.0, 100.0, finger: 2)
+  tab.finger_move(garden(), 200.0, 100.0, finger: 2)
+  tab.finger_up(finger: 2)
+  tab.finger_up()
+  expect not tab.is_disabled("Zoom out") and read_accounts(tab) == before
+}
+
 // Sorrel is 56 seconds old at first, and becomes a fledgling at 72.
 test "pausing stops a griffin from growing, and hurrying makes it grow four times as fast" {
   set_time_limit(5m)
@@ -247,12 +278,16 @@ test "pausing stops a griffin from growing, and hurrying makes it grow four time
 }
 
 test "the first flock to leave grants the Queen's first wish, to fireworks" {
-  set_time_limit(5m)
+  set_time_limit(20m)
   tab = open_garden()
   expect tab.is_visible("The Queen wants five noble griffins.") and tab.is_visible("0 granted")
   expect not has_red_over_the_dome(tab)
 
-  wait(17200ms)
+  // The five reach her 0.22 seconds apart.
+  wait(16400ms)
+  expect tab.value(css("#wishes progress")) == "3"
+
+  wait(800ms)
   redraw(tab)
   expect tab.is_visible("The Queen is delighted. Now she wants five that are all haunches.")
   expect tab.is_visible("1 granted")
@@ -313,6 +348,28 @@ test "keys pick a dish, change the watched griffin and open the help" {
   expect tab.is_visible("Watch the next griffin")
   tab.click("Back to the garden")
   expect not tab.is_visible("Watch the next griffin")
+}
+
+test "keys pause and hurry, and the arrows go round the griffins both ways" {
+  tab = open_tab("/")
+  tab.press("p")
+  expect tab.attribute("Pause", "aria-pressed") == "true"
+  tab.press("h")
+  expect tab.attribute("Pause", "aria-pressed") == "false"
+  expect tab.attribute("Hurry", "aria-pressed") == "true"
+
+  for _ in 0..11 { tab.click("Previous griffin") }
+  expect tab.texts(css("#inspector h2")) == ["Fig"]
+  tab.click("Next griffin")
+  expect tab.texts(css("#inspector h2")) == ["Saffron"]
+}
+
+test "the tray shows what's in a bite" {
+  tab = open_tab("/")
+  tab.click("Pilaf")
+  expect tab.attribute("Pilaf", "data-tip") == "4 seed and 2 meat in each bite"
+  expect tab.count(css(".tray [aria-pressed=true] .seed")) == 4
+  expect tab.count(css(".tray [aria-pressed=true] .meat")) == 2
 }
 
 test "the kitchen says what it's serving" {

@@ -3,6 +3,7 @@ import browser
 import icons { Icon }
 import ../garden/griffin { Doing }
 import ../rules/diet { Diet }
+import ../rules/food { Food }
 import ../rules/growth
 import ./chart { Chart }
 import ./game
@@ -86,3 +87,9 @@ expect describe_doing(:resting, Diet { age: 1 }) == "Hungry, but no bite in sigh
 
 expect describe_build(Diet { age: 1 }) == "Too young"
   and describe_build(Diet { age: 2 }) == "Stunted"
+
+// It has met its target at six spurts, and has just had a seventh.
+expect describe_build(Diet { age: 7, eaten: growth.target_at(6) }) == "Noble"
+
+// An adult is called what the Queen would call it, though it would be noble by its last target.
+expect describe_build(Diet { age: 12, eaten: Food { seed: 172, meat: 216 } }) == "All haunches"
