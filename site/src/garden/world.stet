@@ -122,7 +122,14 @@ pub fn World.serve(edit self, mixture: Mixture, at: Vec2) {
   _ = @banquet.serve(mixture, layout.spot_for_dish(at))
 }
 
-pub fn World.change_menu(edit self, menu: Menu) { @kitchen.change_menu(menu, edit @banquet) }
+pub fn World.change_menu(edit self, menu: Menu) {
+  claim @kitchen.menu == menu
+  claim every dish in old @banquet.dishes {
+    @banquet.dishes.has(dish) != (old @kitchen).owns(dish.id)
+  }
+
+  @kitchen.change_menu(menu, edit @banquet)
+}
 
 pub fn World.move_dish(edit self, id: Int, to: Vec2) {
   claim @banquet.dishes == banquet.after_moving(id, layout.spot_for_dish(to), old @banquet.dishes)
