@@ -17,6 +17,18 @@ test wishes_for {
   130, 260 => [:haunched, :plump]
 }
 
+test "the fifth griffin that suits her grants the wish, whatever came between" {
+  noble = Diet { age: full_grown, eaten: Food { seed: 216, meat: 216 } }
+  var court = Court()
+  for _ in 0..4 {
+    expect not court.receive(noble)
+    expect not court.receive(Diet { age: full_grown })
+  }
+
+  expect court.receive(noble)
+  expect court.wish() == :haunched and court.pleasing == 0
+}
+
 test "the Queen asks for the griffins that she'll accept" {
   expect Wish.noble.wording == "five noble griffins"
   expect Wish.haunched.wording == "five that are all haunches"
