@@ -168,6 +168,7 @@ pub fn Banquet.bite(edit self, seat: Seat, beak: Spot) -> Mixture? {
 
   mixture = @dishes[index].mixture
   @diets[seat].eaten = @diets[seat].eaten.plus(mixture.bite())
+  proof diet.closer_is_no_worse(before, @diets[seat])
   if @dishes[index].bites == 1 { _ = @dishes.remove(index) } else { @dishes[index].bites -= 1 }
   mixture
 }

@@ -45,6 +45,13 @@ pub spec fn Diet.is_no_worse_than_fasting(self) -> Bool {
   seed_gap * seed_gap + meat_gap * meat_gap <= seed * seed + meat * meat
 }
 
+pub proof fn closer_is_no_worse(before: Diet, after: Diet) {
+  require before.is_no_worse_than_fasting() and after.age == before.age
+  require squared_miss(after.eaten.seed, after.eaten.meat, after.age)
+    < squared_miss(before.eaten.seed, before.eaten.meat, before.age)
+  claim after.is_no_worse_than_fasting()
+}
+
 // These are negative while it's short of its target.
 pub fn Diet.excess_seed(self) -> Int { Int(@eaten.seed) - @target().seed }
 pub fn Diet.excess_meat(self) -> Int { Int(@eaten.meat) - @target().meat }
