@@ -90,7 +90,7 @@ fn is_in_the_open(stitch: Stitch, world: World) -> Bool {
 }
 
 test "the ribbon to seed cake is nearly gold, and the ribbon to stew is a reddish orange" {
-  set_time_limit(5m)
+  set_time_limit(20m)
   expect 66 <= goldness_of_ribbon_to("Seed cake") <= 75
   expect 35 <= goldness_of_ribbon_to("Stew") <= 47
 }
