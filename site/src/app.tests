@@ -178,6 +178,25 @@ test "tapping a griffin marks it, and shows its portrait, its diet and its chart
     and portrait_hue(tab, vec2(-0.6, -3.2)) == :gold
 }
 
+test "a tap on the tip of a grown griffin's wing watches it, and serves nothing" {
+  set_time_limit(5m)
+  tab = open_garden(is_paused: true)
+  (before, wing_tip) = (read_accounts(tab), vec2(-52.5, -45))
+  expect hue_at(tab, wing_tip) == :gold
+
+  tap(tab, wing_tip)
+  expect watched_in(tab) == "Quince" and read_accounts(tab) == before
+}
+
+test "a tap on a griffin that stands before a dish watches it, and leaves the dish uncovered" {
+  set_time_limit(5m)
+  tab = open_garden(is_paused: true)
+  tap(tab, vec2(-55.8, 36.5))
+  expect watched_in(tab) == "Nutmeg" and hue_at(tab, vec2(-52.6, 34.3)) == :gold
+}
+
+fn watched_in(tab: BrowserTab) -> Text { tab.texts(css("#inspector h2"))[0] }
+
 test "a griffin raised on pilaf has far more wing, and one raised on stew far more haunch" {
   set_time_limit(20m)
   (on_pilaf, on_stew) = (hindquarters_after("pilaf"), hindquarters_after("stew"))

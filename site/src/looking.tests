@@ -4,9 +4,11 @@ import test_tabs { BrowserTab, TestColor, css, open_blank_tab, wait }
 
 pub fn garden() -> Text { css("#garden") }
 
-pub fn open_garden() -> BrowserTab {
+// One that's paused shows just what's in `World.under_way()`.
+pub fn open_garden(is_paused: Bool = false) -> BrowserTab {
   tab = open_blank_tab()
   tab.add_gpu()
+  tab.set_reduced_motion(is_paused)
   tab.resize(1000, 620)
   tab.visit("/")
   tab.set_gpu_drawing(false)
