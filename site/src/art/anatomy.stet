@@ -37,7 +37,7 @@ pub fn draw(edit pass: RenderPass, figures: [Figure], light: Light, pixel_size: 
   )
 }
 
-fn color_at(figure: Figure, place: Vec2, light: Rgb, pixel_size: F32) -> Rgba {
+pub fn color_at(figure: Figure, place: Vec2, light: Rgb, pixel_size: F32) -> Rgba {
   upright = (place - figure.feet) / vec2(figure.facing, 1) / figure.unit()
   var paint = Paint(pixel_size / figure.unit(), line: min(0.15 / figure.unit(), 0.25))
   if figure.lived < 0 {

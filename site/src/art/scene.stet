@@ -77,7 +77,7 @@ fn draw_bowls(edit pass: RenderPass, world: World, light: Light, pixel_size: F32
 }
 
 // They're in order from the back of the garden to the front, with those in the air on top.
-fn figures_in(world: World) -> List<Figure> {
+pub fn figures_in(world: World) -> List<Figure> {
   figures = world.griffins.map(griffin => Figure.in_seat(world, griffin.seat))
   figures.sorted_by(figure => figure.shadow.y + figure.lift * 10)
 }

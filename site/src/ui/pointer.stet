@@ -3,6 +3,7 @@ import shading { Vec2 }
 import extra/gestures
 import ./camera { Camera }
 import ./game
+import ./touch
 
 pub var camera = Camera()
 var pointers = gestures.Pointers()
@@ -27,12 +28,10 @@ pub fn move(event: PointerEvent) {
 
 pub fn lift(event: PointerEvent) {
   if not @pointers.lift(event) { return }
-  if @held_dish is some(id) {
-    game.toggle_cover(id)
-  } else if game.world.griffin_near(place_of(event)) is some(seat) {
-    game.watch(seat)
-  } else {
-    game.serve(place_of(event))
+  match touch.target_at(game.world, place_of(event)) {
+    :griffin(seat) => game.watch(seat)
+    :dish(id) => game.toggle_cover(id)
+    :ground => game.serve(place_of(event))
   }
 }
 

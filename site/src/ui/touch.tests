@@ -1,0 +1,29 @@
+import shading { vec2, white }
+import ../art/anatomy
+import ../art/figure { Figure }
+import ../art/scene
+import ../garden/kitchen { Menu }
+
+// A grid of places all over a square.
+fn places_round(middle: Vec2, half_width: F32) -> List<Vec2> {
+  List.filled_by(400, k => middle + vec2(F32(k % 20) - 9.5, F32(k / 20) - 9.5) * (half_width / 10))
+}
+
+// The last figure that the scene paints solidly at a place.
+fn figure_seen(world: World, at: Vec2) -> Figure? {
+  scene.figures_in(world).last_where(painted => anatomy.color_at(painted, at, white, 0.001).a > 0.9)
+}
+
+test "a touch on any part of a griffin that shows is aimed at that griffin" (
+  menu: Menu,
+  seconds: u8,
+  seat: Seat,
+) {
+  set_time_limit(2m)
+  var world = World(menu)
+  world.run(F32(seconds))
+  for at in places_round(world.griffins[seat].flight.feet() - vec2(0, 4), 8) {
+    seen = figure_seen(world, at) else continue
+    expect target_at(world, at) is :griffin(touched) and Figure.in_seat(world, touched) == seen
+  }
+}
