@@ -67,6 +67,14 @@ pub fn Figure.in_seat(world: World, seat: Seat) -> Figure {
   }
 }
 
+// The order in which the griffins are painted, with those in the air on top.
+pub fn seats_from_the_back(world: World) -> List<Seat> {
+  world.griffins.map(griffin => griffin.seat).sorted_by(seat => {
+    flight = world.griffins[seat].flight
+    flight.shadow().y + flight.lift * 10
+  })
+}
+
 // The size of one of the drawing's own units, in which the frame is always the same size.
 pub fn Figure.unit(self) -> F32 { @scale * @body.frame }
 

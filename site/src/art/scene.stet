@@ -76,8 +76,6 @@ fn draw_bowls(edit pass: RenderPass, world: World, light: Light, pixel_size: F32
   )
 }
 
-// They're in order from the back of the garden to the front, with those in the air on top.
 pub fn figures_in(world: World) -> List<Figure> {
-  figures = world.griffins.map(griffin => Figure.in_seat(world, griffin.seat))
-  figures.sorted_by(figure => figure.shadow.y + figure.lift * 10)
+  figure.seats_from_the_back(world).map(seat => Figure.in_seat(world, seat))
 }

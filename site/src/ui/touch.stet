@@ -1,11 +1,28 @@
-// What a touch at a place in the garden is aimed at.
-import shading { Vec2 }
+// What a touch at a place in the garden is aimed at. It asks the code that paints the picture, so
+// it picks what the player sees there.
+import shading { Rgba, Vec2, white }
+import ../art/anatomy
+import ../art/figure { Figure }
 import ../garden/world { World }
 import ../rules/banquet { Seat }
 
 pub type Target = griffin(Seat) | dish(id: Int) | ground
 
+// A touch that's on nothing may still be a near miss.
 pub fn target_at(world: World, at: Vec2) -> Target {
+  if griffin_painted_at(world, at) is some(seat) { return :griffin(seat) }
   if world.dish_near(at) is some(id) { return :dish(id) }
   if world.griffin_near(at) is some(seat) { :griffin(seat) } else { :ground }
 }
+
+fn griffin_painted_at(world: World, at: Vec2) -> Seat? {
+  figure.seats_from_the_back(world).last_where(
+    seat => is_solid(anatomy.color_at(Figure.in_seat(world, seat), at, white, fine_pixel))
+  )
+}
+
+// Edges are sharp at this size.
+const fine_pixel: F32 = 0.001
+
+// Shadows and haze are fainter than this.
+fn is_solid(color: Rgba) -> Bool { color.a > 0.9 }

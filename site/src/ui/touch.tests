@@ -1,8 +1,7 @@
-import shading { vec2, white }
-import ../art/anatomy
-import ../art/figure { Figure }
+import shading { vec2 }
 import ../art/scene
 import ../garden/kitchen { Menu }
+import ../garden/layout
 
 // A grid of places all over a square.
 fn places_round(middle: Vec2, half_width: F32) -> List<Vec2> {
@@ -25,5 +24,19 @@ test "a touch on any part of a griffin that shows is aimed at that griffin" (
   for at in places_round(world.griffins[seat].flight.feet() - vec2(0, 4), 8) {
     seen = figure_seen(world, at) else continue
     expect target_at(world, at) is :griffin(touched) and Figure.in_seat(world, touched) == seen
+  }
+}
+
+test "a touch that's well clear of every griffin and dish is aimed at the ground" (
+  menu: Menu,
+  seconds: u8,
+) {
+  set_time_limit(2m)
+  var world = World(menu)
+  world.run(F32(seconds))
+  for at in places_round(vec2(0, -11), 83) {
+    if world.griffins.any(griffin => (griffin.flight.feet() - at).length() < 12) { continue }
+    if world.banquet.dishes.any(dish => (layout.from_spot(dish.at) - at).length() < 5) { continue }
+    expect target_at(world, at) == :ground
   }
 }
