@@ -159,6 +159,24 @@ test "a covered dish keeps its cover when it's dragged" {
   expect hue_at(tab, here) == :green and hue_at(tab, there - vec2(0, 0.4)) == :pale
 }
 
+test "of two dishes in one place, a tap covers the one on top, and a drag moves it" {
+  set_time_limit(5m)
+  tab = open_garden(is_paused: true)
+
+  // Each tap on the sky serves a dish at the nearest edge of the garden.
+  (sky, here, there) = (vec2(66, -70), vec2(66, -41), vec2(66, 39))
+  for mixture in ["Millet", "Venison"] {
+    tab.click(mixture)
+    tap(tab, sky)
+  }
+
+  tap(tab, here)
+  expect hue_at(tab, here - vec2(0, 0.4)) == :pale
+
+  drag(tab, here, there)
+  expect hue_at(tab, here - vec2(0, 0.4)) == :gold and hue_at(tab, there - vec2(0, 0.4)) == :pale
+}
+
 // Barley has had eight spurts, so its target is 27 + 36 + 60 seed and 81 + 72 + 12 meat.
 test "tapping a griffin marks it, and shows its portrait, its diet and its chart" {
   set_time_limit(5m)
