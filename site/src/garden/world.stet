@@ -156,8 +156,10 @@ pub fn World.clear_dishes(edit self) {
 
 const touch_radius: F32 = 4
 
+// A tie goes to the newer dish, which is on top.
 pub fn World.dish_near(self, at: Vec2) -> Int? {
-  nearest = try @banquet.dishes.min_by(dish => dish.at.distance_squared(layout.to_spot(at)))
+  spot = layout.to_spot(at)
+  nearest = try @banquet.dishes.min_by(dish => (dish.at.distance_squared(spot), -dish.id))
   if (layout.from_spot(nearest.at) - at).length() < touch_radius { nearest.id } else { none }
 }
 

@@ -186,11 +186,16 @@ test "whatever the player does, dishes stay on dry ground and griffins stay near
   }
 }
 
-test "a touch picks the nearer of two dishes, and none if it misses both" {
+test "a near miss picks the nearer of two dishes, and a wide one picks neither" {
   world = world_with([(:millet, vec2(30, 20)), (:venison, vec2(33, 20))])
   ids = world.banquet.dishes.map(dish => dish.id)
   expect world.dish_near(vec2(31, 20)) == ids[0] and world.dish_near(vec2(32, 20)) == ids[1]
   expect world.dish_near(vec2(38, 20)) is none
+}
+
+test "a near miss of two dishes in one place picks the one on top" {
+  world = world_with([(:millet, vec2(30, 20)), (:venison, vec2(30, 20))])
+  expect world.dish_near(vec2(30, 17)) == world.banquet.dishes[1].id
 }
 
 test "a dish that's dragged out of sight is no longer fetched" {

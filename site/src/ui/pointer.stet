@@ -18,7 +18,11 @@ fn place_of(event: PointerEvent) -> Vec2 { @camera.place_under(event.x, event.y)
 pub fn press(event: PointerEvent) {
   if event.button != 0 { return }
   @pointers.press(event)
-  @held_dish = if @pointers.count() == 1 { game.world.dish_near(place_of(event)) } else { none }
+  @held_dish = if @pointers.count() == 1 {
+    touch.dish_at(game.world, place_of(event))
+  } else {
+    none
+  }
 }
 
 pub fn move(event: PointerEvent) {

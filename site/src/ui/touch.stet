@@ -2,7 +2,9 @@
 // it picks what the player sees there.
 import shading { Rgba, Vec2, white }
 import ../art/anatomy
+import ../art/bowls { Bowl }
 import ../art/figure { Figure }
+import ../art/light { Light }
 import ../garden/world { World }
 import ../rules/banquet { Seat }
 
@@ -11,8 +13,16 @@ pub type Target = griffin(Seat) | dish(id: Int) | ground
 // A touch that's on nothing may still be a near miss.
 pub fn target_at(world: World, at: Vec2) -> Target {
   if griffin_painted_at(world, at) is some(seat) { return :griffin(seat) }
-  if world.dish_near(at) is some(id) { return :dish(id) }
+  if dish_at(world, at) is some(id) { return :dish(id) }
   if world.griffin_near(at) is some(seat) { :griffin(seat) } else { :ground }
+}
+
+// This looks past any griffins, so that a dish can be dragged out from under them.
+pub fn dish_at(world: World, at: Vec2) -> Int? {
+  topmost = world.banquet.dishes.last_where(
+    dish => is_solid(Bowl.of(dish, settled_seconds).color_at(at, Light.at(0.0), fine_pixel))
+  )
+  if topmost is some(dish) { dish.id } else { world.dish_near(at) }
 }
 
 fn griffin_painted_at(world: World, at: Vec2) -> Seat? {
@@ -23,6 +33,9 @@ fn griffin_painted_at(world: World, at: Vec2) -> Seat? {
 
 // Edges are sharp at this size.
 const fine_pixel: F32 = 0.001
+
+// By this age a bowl has no ripple round it.
+const settled_seconds: F32 = 1
 
 // Shadows and haze are fainter than this.
 fn is_solid(color: Rgba) -> Bool { color.a > 0.9 }
