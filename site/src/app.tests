@@ -5,7 +5,7 @@ import ./garden/layout
 import ./garden/ribbons { Stitch }
 import ./garden/world { World }
 import ./looking {
-  Hue, color_at, drag, garden, hue_at, hue_of, hurry_through, open_garden, redraw, tap,
+  Hue, color_at, drag, garden, hue_at, hue_of, hurry_through, open_garden, point_at, redraw, tap,
 }
 
 with test_tabs
@@ -211,6 +211,17 @@ test "a tap on a griffin that stands before a dish watches it, and leaves the di
   tab = open_garden(is_paused: true)
   tap(tab, vec2(-55.8, 36.5))
   expect watched_in(tab) == "Nutmeg" and hue_at(tab, vec2(-52.6, 34.3)) == :gold
+}
+
+test "a press on a flying griffin watches it, though it has flown on by the release" {
+  set_time_limit(5m)
+  tab = open_garden(is_paused: true)
+  point_at(tab, World.under_way().griffins[16].flight.feet() - vec2(0, 2))
+  tab.pointer_down()
+  tab.press("p")
+  wait(300ms)
+  tab.pointer_up()
+  expect watched_in(tab) == "Garnet"
 }
 
 fn watched_in(tab: BrowserTab) -> Text { tab.texts(css("#inspector h2"))[0] }
