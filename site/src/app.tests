@@ -224,6 +224,32 @@ test "a press on a flying griffin watches it, though it has flown on by the rele
   expect watched_in(tab) == "Garnet"
 }
 
+// Each griffin is pressed in turn, and so is the place where it would be a little later.
+test "a tap does the same however far the griffins fly while it's held" {
+  set_time_limit(20m)
+  tab = open_garden(is_paused: true)
+  for griffin in World.under_way().griffins {
+    if griffin.flight.velocity.length() < 20 { continue }
+    body = griffin.flight.feet() - vec2(0, 2)
+    for at in [body, body + griffin.flight.velocity * 0.3] {
+      expect outcome_of_tap(tab, at, 400ms) == outcome_of_tap(tab, at, 0ms)
+    }
+  }
+}
+
+// Who's watched and what has been served, after a tap in a fresh garden whose kitchen is shut.
+fn outcome_of_tap(tab: BrowserTab, at: Vec2, held: Duration) -> (Text, List<Int>) {
+  tab.reload()
+  tab.type("The kitchen's menu", "Nothing at all")
+  wait(200ms)
+  point_at(tab, at)
+  tab.pointer_down()
+  tab.press("p")
+  wait(held)
+  tab.pointer_up()
+  (watched_in(tab), read_accounts(tab)[8..])
+}
+
 fn watched_in(tab: BrowserTab) -> Text { tab.texts(css("#inspector h2"))[0] }
 
 test "a griffin raised on pilaf has far more wing, and one raised on stew far more haunch" {
