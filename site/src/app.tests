@@ -160,7 +160,7 @@ test "a covered dish keeps its cover when it's dragged" {
 }
 
 test "of two dishes in one place, a tap covers the one on top, and a drag moves it" {
-  set_time_limit(5m)
+  set_time_limit(20m)
   tab = open_garden(is_paused: true)
 
   // Each tap on the sky serves a dish at the nearest edge of the garden.

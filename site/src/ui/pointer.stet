@@ -3,12 +3,15 @@ import shading { Vec2 }
 import extra/gestures
 import ./camera { Camera }
 import ./game
-import ./touch
+import ./touch { Target }
 
 pub var camera = Camera()
 var pointers = gestures.Pointers()
 
-// The id of the dish that the pointer went down on.
+// What the pointer went down on, since a griffin may have flown on by the time that it lifts.
+var pressed = Target.ground
+
+// The id of the dish that a drag would move.
 var held_dish: Int? = none
 
 pub fn resize(canvas: Vec2) { @camera.resize(canvas) }
@@ -18,6 +21,7 @@ fn place_of(event: PointerEvent) -> Vec2 { @camera.place_under(event.x, event.y)
 pub fn press(event: PointerEvent) {
   if event.button != 0 { return }
   @pointers.press(event)
+  @pressed = touch.target_at(game.world, place_of(event))
   @held_dish = if @pointers.count() == 1 {
     touch.dish_at(game.world, place_of(event))
   } else {
@@ -32,7 +36,7 @@ pub fn move(event: PointerEvent) {
 
 pub fn lift(event: PointerEvent) {
   if not @pointers.lift(event) { return }
-  match touch.target_at(game.world, place_of(event)) {
+  match @pressed {
     :griffin(seat) => game.watch(seat)
     :dish(id) => game.toggle_cover(id)
     :ground => game.serve(place_of(event))
