@@ -438,6 +438,15 @@ test "keys pause and hurry, and the arrows go round the griffins both ways" {
   expect tab.texts(css("#inspector h2")) == ["Saffron"]
 }
 
+test "after ordering a menu, N watches the next griffin and leaves the menu" {
+  set_time_limit(5m)
+  tab = open_garden()
+  tab.type("The kitchen's menu", "Nothing but pie")
+  tab.focus("The kitchen's menu")
+  tab.press("n")
+  expect tab.is_visible("The cook serves only pie.") and watched_in(tab) == "Juniper"
+}
+
 test "the tray shows what's in a bite" {
   tab = open_tab("/")
   tab.click("Pilaf")
