@@ -447,6 +447,27 @@ test "after ordering a menu, N watches the next griffin and leaves the menu" {
   expect tab.is_visible("The cook serves only pie.") and watched_in(tab) == "Juniper"
 }
 
+// There are fewer than 24 controls, so Tab goes round them all, and any that's added later.
+test "the keys work whichever control has the focus, and none changes the menu" {
+  set_time_limit(5m)
+  tab = open_tab("/")
+  var has_met_the_menu = false
+  for _ in 0..24 {
+    tab.press("tab")
+    if tab.is_focused("The kitchen's menu") { has_met_the_menu = true }
+    for (key, lit) in [("a", "Sausage"), ("d", "Venison"), ("h", "Hurry"), ("p", "Pause")] {
+      tab.press(key)
+      expect tab.attribute(lit, "aria-pressed") == "true"
+    }
+
+    before = watched_in(tab)
+    tab.press("n")
+    expect watched_in(tab) != before and tab.value("The kitchen's menu") == "whim"
+  }
+
+  expect has_met_the_menu
+}
+
 test "the tray shows what's in a bite" {
   tab = open_tab("/")
   tab.click("Pilaf")
