@@ -24,7 +24,9 @@ var shows_accounts = false
 var shows_help = false
 
 pub fn press(event: KeyEvent) {
-  if @listener.press(event, commands) is some(chosen) { perform(chosen) }
+  // Nothing on this page is typed in. A select counts as a text field, and would take these keys.
+  key = KeyEvent { ..event, in_text_field: false }
+  if @listener.press(key, commands) is some(chosen) { perform(chosen) }
 }
 
 fn perform(chosen: Action) {
