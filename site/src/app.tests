@@ -351,6 +351,16 @@ test "pausing stops a griffin from growing, and hurrying makes it grow four time
   expect tab.is_visible("A fledgling needs 30 seed to 6 meat.")
 }
 
+// Saffron has had its last spurt at first, and leaves ten seconds later.
+test "a full-grown griffin that has eaten its fill isn't said to await a spurt" {
+  set_time_limit(5m)
+  tab = open_garden()
+  for _ in 0..10 { tab.click("Previous griffin") }
+  wait(9s)
+  expect watched_in(tab) == "Saffron"
+  expect tab.texts(css("#inspector p"))[1] == "Full grown, and content."
+}
+
 test "the first flock to leave grants the Queen's first wish, to fireworks" {
   set_time_limit(20m)
   tab = open_garden()
