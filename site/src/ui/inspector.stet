@@ -77,6 +77,7 @@ fn describe_doing(doing: Doing, diet: Diet) -> Text {
     :eating(dish) => "Eating {dish.mixture.title.lower_ascii()}."
     :searching => "Looking for a dish that would help."
     :resting if diet.is_hungry() => "Hungry, but no bite in sight would help."
+    :resting if diet.age == growth.full_grown => "Full grown, and content."
     :resting => "Content, until the next growth spurt."
     :leaving => "Full grown, and off to the palace."
   }
