@@ -478,6 +478,44 @@ test "the keys work whichever control has the focus, and none changes the menu" 
   expect has_met_the_menu
 }
 
+// The crosshair starts at (0, 20), and each arrow moves it by 2.
+test "keys alone can serve a dish at a chosen place, cover it, drag it and watch a griffin" {
+  set_time_limit(20m)
+  tab = open_garden(is_paused: true)
+  tab.press("tab")
+  expect tab.is_focused(garden())
+
+  press_keys(tab, [("right", 33), ("down", 9), ("enter", 1)])
+  expect hue_at(tab, vec2(66, 37.6)) == :red
+
+  // On its way, the covered dish passes over the venison at (60.6, 26.5) and leaves it.
+  press_keys(tab, [("enter", 1), ("shift+left", 3), ("shift+up", 12)])
+  expect hue_at(tab, vec2(66, 37.6)) == :green and hue_at(tab, vec2(60, 13.6)) == :pale
+  expect hue_at(tab, vec2(60.6, 26.1)) == :red
+
+  press_keys(tab, [("left", 4), ("down", 5), ("enter", 1)])
+  expect watched_in(tab) == "Topaz"
+}
+
+test "keys alone can look round a garden that's zoomed in" {
+  set_time_limit(5m)
+  tab = open_garden(is_paused: true)
+  tab.click("Zoom in")
+  tab.focus(garden())
+
+  // At the left edge, the pool is where (83, 11) was on the first screen.
+  press_keys(tab, [("left", 50)])
+  expect hue_at(tab, vec2(76, 20)) == :blue and hue_at(tab, vec2(12, 23)) != :blue
+}
+
+fn press_keys(tab: BrowserTab, keys: [(Str, Int)]) {
+  for (key, times) in keys {
+    for _ in 0..times { tab.press(key) }
+  }
+
+  redraw(tab)
+}
+
 test "the tray shows what's in a bite" {
   tab = open_tab("/")
   tab.click("Pilaf")
