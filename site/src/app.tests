@@ -5,7 +5,7 @@ import ./garden/layout
 import ./garden/ribbons { Stitch }
 import ./garden/world { World }
 import ./looking {
-  Hue, color_at, drag, garden, hue_at, hue_of, hurry_through, open_garden, point_at, redraw, tap,
+  Hue, color_at, drag, garden, hue_at, hue_of, hurry_through, open_garden, pixel_of, point_at, redraw, tap,
 }
 
 with test_tabs
@@ -487,6 +487,9 @@ test "keys alone can serve a dish at a chosen place, cover it, drag it and watch
 
   press_keys(tab, [("right", 33), ("down", 9), ("enter", 1)])
   expect hue_at(tab, vec2(66, 37.6)) == :red
+  (ring, wanted) = (tab.bounding_box(css(".crosshair")), pixel_of(tab, vec2(66, 38)))
+  expect (ring.x + ring.width / 2.0 - wanted.0).abs() < 1.0
+  expect (ring.y + ring.height / 2.0 - wanted.1).abs() < 1.0
 
   // On its way, the covered dish passes over the venison at (60.6, 26.5) and leaves it.
   press_keys(tab, [("enter", 1), ("shift+left", 3), ("shift+up", 12)])

@@ -38,6 +38,21 @@ pub fn Camera.place_under(self, x: F64, y: F64) -> Vec2 {
   @shown().top_left + vec2(F32(x), F32(y)) * @units_per_pixel()
 }
 
+pub fn Camera.pixel_of(self, place: Vec2) -> Vec2 {
+  (place - @shown().top_left) / @units_per_pixel()
+}
+
+// The nearest place that shows, with a little room round it.
+pub fn Camera.nearest_in_view(self, place: Vec2) -> Vec2 {
+  leeway = @shown().size / 2 - 3
+  place.max(@center - leeway).min(@center + leeway)
+}
+
+pub fn Camera.bring_into_view(edit self, place: Vec2) {
+  @center += place - @nearest_in_view(place)
+  @keep_garden_in_view()
+}
+
 // Pans and zooms, so that what was under the gesture stays under it.
 pub fn Camera.follow(edit self, motion: Motion) {
   held = @place_under(motion.x - motion.dx, motion.y - motion.dy)

@@ -1,3 +1,5 @@
+import ../garden/layout
+
 fn camera_on(width: F32, height: F32) -> Camera {
   var camera = Camera()
   camera.resize(vec2(width, height))
@@ -20,4 +22,23 @@ test "the garden can't be dragged out of view" {
 
   camera.follow(Motion { x: 700.0, y: 0.0, scale: 0.0 })
   expect camera.shown() == camera_on(830, 630).shown()
+}
+
+type Side = Int where 100 <= it <= 4000
+
+test "any place in the garden can be brought into view, on any screen and at any zoom" (
+  width: Side,
+  height: Side,
+  zoom: u8,
+  x: i8,
+  y: i8,
+) {
+  var camera = camera_on(F32(width), F32(height))
+  camera.follow(Motion { x: 0.0, y: 0.0, scale: F64(zoom) / 50.0 })
+  place = vec2(F32(x), F32(y)) / 128 * layout.half_size
+  camera.bring_into_view(place)
+  pixel = camera.pixel_of(place)
+  expect 0 < pixel.x < F32(width) and 0 < pixel.y < F32(height)
+  expect (camera.nearest_in_view(place) - place).length() < 0.01
+  expect (camera.place_under(F64(pixel.x), F64(pixel.y)) - place).length() < 0.01
 }

@@ -4,6 +4,7 @@ import ../garden/kitchen { Menu }
 import ../garden/world { World }
 import ../rules/banquet { Seat, seat_count }
 import ../rules/food { Mixture }
+import ./touch { Target }
 
 // A hidden tab gets no frames, and the garden waits for it.
 const longest_frame_seconds = 0.25
@@ -37,7 +38,7 @@ pub fn toggle_pace(choice: Pace) {
 // ## Dishes
 
 pub fn pick(choice: Mixture) { @mixture = choice }
-pub fn serve(at: Vec2) { @world.serve(@mixture, at) }
+fn serve(at: Vec2) { @world.serve(@mixture, at) }
 
 pub fn pick_next(step: Int) {
   @mixture = Mixture.all.get(Int(@mixture) + step) else @mixture
@@ -49,11 +50,19 @@ pub fn serve_near_watched() {
 }
 
 pub fn move_dish(id: Int, to: Vec2) { @world.move_dish(id, to) }
-pub fn toggle_cover(id: Int) { @world.toggle_cover(id) }
 pub fn clear_dishes() { @world.clear_dishes() }
 pub fn change_menu(menu: Menu) { @world.change_menu(menu) }
 
 // ## Griffins
 
-pub fn watch(seat: Seat) { @watched = seat }
 pub fn watch_next(step: Int) { @watched = (@watched + step).floor_mod(seat_count) }
+
+// ## Taps
+
+pub fn tap(target: Target, at: Vec2) {
+  match target {
+    :griffin(seat) => @watched = seat
+    :dish(id) => @world.toggle_cover(id)
+    :ground => serve(at)
+  }
+}

@@ -15,6 +15,7 @@ var pressed = Target.ground
 var held_dish: Int? = none
 
 pub fn resize(canvas: Vec2) { @camera.resize(canvas) }
+pub fn bring_into_view(place: Vec2) { @camera.bring_into_view(place) }
 
 fn place_of(event: PointerEvent) -> Vec2 { @camera.place_under(event.x, event.y) }
 
@@ -35,12 +36,7 @@ pub fn move(event: PointerEvent) {
 }
 
 pub fn lift(event: PointerEvent) {
-  if not @pointers.lift(event) { return }
-  match @pressed {
-    :griffin(seat) => game.watch(seat)
-    :dish(id) => game.toggle_cover(id)
-    :ground => game.serve(place_of(event))
-  }
+  if @pointers.lift(event) { game.tap(@pressed, place_of(event)) }
 }
 
 pub fn cancel(event: PointerEvent) { @pointers.cancel(event) }

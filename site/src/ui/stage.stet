@@ -8,6 +8,7 @@ import ../art/figure { Figure }
 import ../art/scene { Scene }
 import ../art/spotlight
 import ./camera { most_zoom }
+import ./crosshair { Crosshair }
 import ./game
 import ./inspector
 import ./pointer
@@ -54,7 +55,8 @@ pub view Stage() {
   <div class="stage">
     <canvas
       id="garden"
-      role="img"
+      role="application"
+      tabindex="0"
       aria-label="A palace garden, where griffins trail gold and red ribbons between dishes of seed and meat"
       on.mount={@screen = element}
       on.pointerdown={pointer.press(event)}
@@ -62,7 +64,9 @@ pub view Stage() {
       on.pointerup={pointer.lift(event)}
       on.pointercancel={pointer.cancel(event)}
       on.wheel.prevent={pointer.turn_wheel(event)}
+      on.keydown={crosshair.press(event)}
     ></canvas>
+    <Crosshair/>
     <buttons.Buttons
       can_zoom_in={pointer.camera.zoom() < most_zoom}
       can_zoom_out={pointer.camera.zoom() > 1}
