@@ -5,7 +5,8 @@ import ./garden/layout
 import ./garden/ribbons { Stitch }
 import ./garden/world { World }
 import ./looking {
-  Hue, color_at, drag, garden, hue_at, hue_of, hurry_through, open_garden, pixel_of, point_at, redraw, tap,
+  Hue, color_at, drag, garden, hue_at, hue_of, hurry_through, open_garden, pixel_of, point_at,
+  redraw, tap,
 }
 
 with test_tabs

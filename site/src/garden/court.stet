@@ -24,6 +24,8 @@ pub fn Court.wish(self) -> Wish {
   Wish.all[@granted % Wish.all.size]
 }
 
+pub spec fn Court.pleased_in_all(self) -> Int { @granted * 5 + @pleasing }
+
 // Presents a grown griffin, and returns whether that granted the wish.
 pub fn Court.receive(edit self, diet: Diet) -> Bool {
   spec count = old @pleasing + (if is_wanted(diet, old @wish()) { 1 } else { 0 })

@@ -109,6 +109,11 @@ pub fn Kitchen.step(edit self, edit banquet: Banquet, seconds: F32) {
       or (before.size == max_dishes and dish == before[0])
   }
 
+  // It never loses track of a dish, and none of its own outlasts a change of the cook's whim.
+  claim every dish in banquet.dishes {
+    if (old self).owns(dish.id) and before.has(dish) { @owns(dish.id) and @whim == old @whim }
+  }
+
   claim @menu == old @menu and identical(banquet.diets, old banquet.diets)
 
   if @menu == :whim { @until_whim -= seconds }

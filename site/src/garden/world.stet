@@ -2,6 +2,7 @@
 import shading { Vec2, vec2 }
 import ../rules/banquet { Banquet, Seat, seat_count }
 import ../rules/diet { Diet }
+import ../rules/dish { Dish }
 import ../rules/food { Mixture }
 import ./bursts { Burst }
 import ./court { Court }
@@ -82,6 +83,8 @@ fn World.replace_with_egg(edit self, seat: Seat) {
 
   // The Queen judges the griffin that left, and not the egg that follows it.
   claim (@court != old @court) == court.is_wanted(leaver, old @court.wish())
+  claim @court == old @court or @court.pleased_in_all() == old @court.pleased_in_all() + 1
+  claim identical(@banquet.dishes, old @banquet.dishes)
   claim @banquet.diets[seat] == Diet {} and @griffins[seat].doing == :in_egg
 
   if @court.receive(@banquet.diets[seat]) { @light_fireworks() }
@@ -115,9 +118,11 @@ fn World.light_fireworks(edit self) {
 // ## What the player can do
 
 pub fn World.serve(edit self, mixture: Mixture, at: Vec2) {
-  claim @banquet.dishes.last() is some(dish)
-    and dish.mixture == mixture
-    and not @kitchen.owns(dish.id)
+  spec before = old @banquet.dishes
+  spec served = Dish { id: old @banquet.next_id, mixture, at: layout.spot_for_dish(at) }
+
+  claim @banquet.dishes == before[if before.size == 40 { 1 } else { 0 }..] + [served]
+  claim not @kitchen.owns(served.id)
 
   _ = @banquet.serve(mixture, layout.spot_for_dish(at))
 }

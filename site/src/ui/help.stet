@@ -16,6 +16,8 @@ pub view Help() {
     <li>"Tap a griffin to watch it. The dotted ring is as far as it can see."</li>
     <li>"Order a poor menu from the kitchen, or shut it and do better yourself."</li>
     <li>"Scroll or pinch to look closer, and drag the ground to look around."</li>
-    <li>"Or Tab to the garden, where the arrows aim, Enter taps, and Shift with an arrow drags."</li>
+    <li>
+      "Or Tab to the garden, where the arrows aim, Enter taps, and Shift with an arrow drags."
+    </li>
   </ul>
 }
