@@ -1,4 +1,4 @@
-import shading { Vec2, vec2 }
+import shading { Vec2, direction, vec2 }
 import test_tabs { BrowserTab, TestColor, becomes_true, css, open_tab, wait }
 import ./art/figure { Body }
 import ./garden/layout
@@ -195,6 +195,19 @@ test "tapping a griffin marks it, and shows its portrait, its diet and its chart
   expect color_at(tab, feet + vec2(0, 1.77)).b > 170
   expect portrait_hue(tab, vec2(-2.5, -1.2)) == :red
     and portrait_hue(tab, vec2(-0.6, -3.2)) == :gold
+}
+
+test "the ring of sight is drawn round the watched griffin, 46 units out" {
+  set_time_limit(5m)
+  tab = open_garden(is_paused: true)
+  eye = World.under_way().griffins[10].flight.at
+  arc = List.filled_by(30, k => eye + direction(0.2 + F32(k) * 0.004) * 46)
+  with_ring = arc.map(at => color_at(tab, at).r)
+
+  tab.click("Next griffin")
+  redraw(tab)
+  dots = List.filled_by(30, k => with_ring[k] - color_at(tab, arc[k]).r).count(paler => paler > 40)
+  expect 5 <= dots <= 20
 }
 
 test "a tap on the tip of a grown griffin's wing watches it, and serves nothing" {

@@ -18,6 +18,18 @@ const halo_radii: F32 = 4
 data Spark { tail: Vec2, head: Vec2, radius: F32, color: Rgb, strength: F32 }
 
 pub fn draw(edit pass: RenderPass, bursts: [Burst], time: F64, light: Light, pixel_size: F32) {
+  pass.draw_quads(
+    gpu.Buffer.of(all_sparks(bursts, time, light)),
+    :alpha,
+    spark => Quad.square(
+      spark.head,
+      (spark.head - spark.tail).length() + spark.radius * halo_radii,
+    ),
+    (pixel, spark) => spark.color_at(pixel.position_2d(), pixel_size),
+  )
+}
+
+fn all_sparks(bursts: [Burst], time: F64, light: Light) -> List<Spark> {
   var sparks = List.filled_by(firefly_count, number => firefly(number, light))
   for burst in bursts {
     if burst.begins > time { continue }
@@ -26,15 +38,7 @@ pub fn draw(edit pass: RenderPass, bursts: [Burst], time: F64, light: Light, pix
     }
   }
 
-  pass.draw_quads(
-    gpu.Buffer.of(sparks),
-    :alpha,
-    spark => Quad.square(
-      spark.head,
-      (spark.head - spark.tail).length() + spark.radius * halo_radii,
-    ),
-    (pixel, spark) => spark.color_at(pixel.position_2d(), pixel_size),
-  )
+  sparks
 }
 
 fn spark_of(burst: Burst, number: Int, progress: F32) -> Spark {

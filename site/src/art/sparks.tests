@@ -19,3 +19,12 @@ fn fireflies_at(seconds: F64) -> Int {
 }
 
 test "fireflies only glow at night" { expect fireflies_at(0.0) == 0 and fireflies_at(120.0) > 20 }
+
+// The page's test of fireworks shows that this list is drawn.
+test "fireflies, crumbs, eggshell and fireworks are all in one list, once they've begun" {
+  sprays = bursts.Kind.all.map(kind => Burst { kind, at: Vec2.zero(), begins: 120.0 })
+  colors = all_sparks(sprays, 120.3, Light.at(120.3)).map(spark => spark.color)
+  expect [firefly_glow, ivory, red].map(color => colors.count(shown => shown == color))
+    == [70, 12, 6 + 60]
+  expect all_sparks(sprays, 119.9, Light.at(119.9)).size == 70
+}
