@@ -151,6 +151,77 @@ test "hatching throws up eggshell, a bite throws up its own crumbs, and both set
   expect world.bursts.is_empty()
 }
 
+// Nothing can bite it before it's covered, since no time passes.
+fn serve_covered_pies(edit world: World, count: Int) {
+  for _ in 0..count {
+    id = world.banquet.next_id
+    world.serve(:pie, vec2(F32(id % 50) + 15, 35))
+    world.toggle_cover(id)
+  }
+}
+
+// The kitchen's eight dishes and then 32 pies, all of them covered.
+fn full_garden() -> World {
+  var world = World(:pure)
+  world.run(4)
+  for id in 0..8 { world.toggle_cover(id) }
+  serve_covered_pies(edit world, 32)
+  world
+}
+
+test "one more pie in a full garden clears the first pie, and no other dish changes" {
+  var world = full_garden()
+  before = copy world.banquet
+  expect before.dishes.size == 40 and before.dishes.all(dish => dish.is_covered)
+
+  serve_covered_pies(edit world, 1)
+  world.run(10)
+  expect world.banquet.dishes.size == 40
+  expect world.banquet.dishes[..39] == before.dishes[..8] + before.dishes[9..]
+  expect world.banquet.dishes[39] is Dish { id: 40, mixture: :pie, is_covered: true, .. }
+  expect world.banquet.served == before.served.plus(Food { seed: 144, meat: 144 })
+  expect world.banquet.cleared == before.cleared.plus(Food { seed: 144, meat: 144 })
+}
+
+test "a kitchen that opens on a full garden clears the eight oldest pies" {
+  var world = World(:closed)
+  serve_covered_pies(edit world, 40)
+  before = copy world.banquet
+  world.change_menu(:pure)
+  world.run(4)
+  expect world.banquet.dishes[..32] == before.dishes[8..]
+  expect world.banquet.dishes[32..].map(dish => dish.mixture)
+    == [:millet, :venison, :millet, :venison, :millet, :venison, :millet, :venison]
+  expect world.banquet.cleared == before.cleared.plus(Food { seed: 1152, meat: 1152 })
+}
+
+test "a pie fills the gap that a griffin left, and the kitchen then clears the oldest pie" {
+  var world = full_garden()
+  before = copy world.banquet
+  world.toggle_cover(1)
+  while world.banquet.dish(1) is not none and world.time < 100.0 { world.run(0.05) }
+  expect world.banquet.dishes.size == 39
+
+  serve_covered_pies(edit world, 1)
+  expect world.banquet.dishes.size == 40 and world.banquet.cleared == before.cleared
+
+  world.run(1)
+  expect world.banquet.dishes[..38] == before.dishes[..1] + before.dishes[2..8] + before.dishes[9..]
+  expect world.banquet.dishes[38..].map(dish => (dish.id, dish.mixture))
+    == [(40, :pie), (41, :venison)]
+}
+
+test "a kitchen dish that's moved outlasts all the player's, and goes with its menu" {
+  var world = full_garden()
+  world.move_dish(0, vec2(20, 30))
+  kitchens = copy world.banquet.dishes[..8]
+  serve_covered_pies(edit world, 40)
+  expect world.banquet.dishes[..8] == kitchens
+
+  world.change_menu(:closed)
+  expect world.banquet.dishes.map(dish => dish.id) == List.filled_by(32, k => 48 + k)
+}
+
 // Places go well beyond the garden, and many of the ids belong to no dish.
 type Move =
   | serve(Mixture, x: i8, y: i8)
