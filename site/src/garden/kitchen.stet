@@ -2,7 +2,8 @@
 import math { tau }
 import random { Rng }
 import shading { Vec2, direction, vec2 }
-import ../rules/banquet { Banquet, max_dishes }
+import ../rules/banquet { Banquet }
+import ../rules/dish { Dish }
 import ../rules/food { Mixture }
 import ./layout { lawn_count }
 
@@ -69,6 +70,13 @@ spec fn Kitchen.offers(self, mixture: Mixture) -> Bool {
 
 pub spec fn Kitchen.owns(self, id: Int) -> Bool { @dishes.has(some(id)) }
 
+// The only dish that a new one may push out is the player's oldest, and only from a full garden.
+pub spec fn Kitchen.lets_go(self, dish: Dish, dishes: [Dish]) -> Bool {
+  dishes.size == 40
+    and not @owns(dish.id)
+    and every other in dishes { @owns(other.id) or dish.id <= other.id }
+}
+
 pub fn Kitchen.change_menu(edit self, menu: Menu, edit banquet: Banquet) {
   claim @menu == menu and @dishes == old @dishes
   claim every dish in old banquet.dishes { @owns(dish.id) or banquet.dishes.has(dish) }
@@ -102,11 +110,12 @@ pub fn Kitchen.step(edit self, edit banquet: Banquet, seconds: F32) {
     }
   }
 
-  // It leaves the player's dishes alone, except that a full garden loses its oldest.
+  // Its own dishes stay as they are while the cook's whim lasts. So do the player's, except for one
+  // that makes way for a new dish.
   claim every dish in before {
-    (old self).owns(dish.id)
-      or banquet.dishes.has(dish)
-      or (before.size == max_dishes and dish == before[0])
+    banquet.dishes.has(dish)
+      or ((old self).owns(dish.id) and @whim != old @whim)
+      or ((old self).lets_go(dish, before) and banquet.dishes.size == 40)
   }
 
   // It never loses track of a dish, and none of its own outlasts a change of the cook's whim.

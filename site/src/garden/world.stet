@@ -121,8 +121,9 @@ pub fn World.serve(edit self, mixture: Mixture, at: Vec2) {
   spec before = old @banquet.dishes
   spec served = Dish { id: old @banquet.next_id, mixture, at: layout.spot_for_dish(at) }
 
-  claim @banquet.dishes == before[if before.size == 40 { 1 } else { 0 }..] + [served]
-  claim not @kitchen.owns(served.id)
+  claim @banquet.dishes == before.filter(dish => not @kitchen.lets_go(dish, before)) + [served]
+  claim @banquet.dishes.size == min(before.size + 1, 40)
+  claim identical(@kitchen, old @kitchen) and not @kitchen.owns(served.id)
 
   _ = @banquet.serve(mixture, layout.spot_for_dish(at))
 }
@@ -138,12 +139,14 @@ pub fn World.change_menu(edit self, menu: Menu) {
 
 pub fn World.move_dish(edit self, id: Int, to: Vec2) {
   claim @banquet.dishes == banquet.after_moving(id, layout.spot_for_dish(to), old @banquet.dishes)
+  claim identical(@kitchen, old @kitchen)
 
   @banquet.move(id, layout.spot_for_dish(to))
 }
 
 pub fn World.toggle_cover(edit self, id: Int) {
   claim @banquet.dishes == banquet.after_toggling(id, old @banquet.dishes)
+  claim identical(@kitchen, old @kitchen)
 
   @banquet.toggle_cover(id)
 }
