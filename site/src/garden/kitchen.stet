@@ -70,6 +70,13 @@ spec fn Kitchen.offers(self, mixture: Mixture) -> Bool {
 
 pub spec fn Kitchen.owns(self, id: Int) -> Bool { @dishes.has(some(id)) }
 
+// There are eight at most, so a full garden always has a dish of the player's.
+pub fn Kitchen.dish_ids(self) -> List<Int> {
+  claim every id: Int { result.has(id) == @owns(id) }
+
+  @dishes.filter_map(served => served)
+}
+
 // The only dish that a new one may push out is the player's oldest, and only from a full garden.
 pub spec fn Kitchen.lets_go(self, dish: Dish, dishes: [Dish]) -> Bool {
   dishes.size == 40
@@ -88,6 +95,8 @@ pub fn Kitchen.change_menu(edit self, menu: Menu, edit banquet: Banquet) {
 }
 
 fn Kitchen.clear_own_dishes(self, edit banquet: Banquet) {
+  claim every dish in banquet.dishes { not @owns(dish.id) and (old banquet.dishes).has(dish) }
+
   for served in @dishes {
     // If any has gone then the garden isn't full, so the next one served won't push another out.
     invariant banquet.dishes == old banquet.dishes or banquet.dishes.size < old banquet.dishes.size
@@ -145,7 +154,7 @@ fn Kitchen.replace_a_dish(edit self, edit banquet: Banquet) {
   pair = @serving() else return
   mixture = if place % 2 == 0 { pair.0 } else { pair.1 }
   at = @somewhere_near(place)
-  @dishes[place] = banquet.serve(mixture, layout.spot_for_dish(at))
+  @dishes[place] = banquet.serve(mixture, layout.spot_for_dish(at), spared: @dish_ids())
 }
 
 // A lawn's two places are at its opposite ends.

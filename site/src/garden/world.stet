@@ -125,7 +125,7 @@ pub fn World.serve(edit self, mixture: Mixture, at: Vec2) {
   claim @banquet.dishes.size == min(before.size + 1, 40)
   claim identical(@kitchen, old @kitchen) and not @kitchen.owns(served.id)
 
-  _ = @banquet.serve(mixture, layout.spot_for_dish(at))
+  _ = @banquet.serve(mixture, layout.spot_for_dish(at), spared: @kitchen.dish_ids())
 }
 
 pub fn World.change_menu(edit self, menu: Menu) {

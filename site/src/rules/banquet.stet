@@ -53,23 +53,36 @@ pub fn Banquet.dish(self, id: Int) -> Dish? {
 
 fn Banquet.position_of(self, id: Int) -> Size? { @dishes.find_where(dish => dish.id == id) }
 
-// Sets out a full dish, and returns its id. If there are too many, the oldest is cleared first.
-pub fn Banquet.serve(edit self, mixture: Mixture, at: Spot) -> Int {
+// Sets out a full dish, and returns its id. If there are too many, it first clears the oldest whose
+// id isn't in `spared`.
+pub fn Banquet.serve(edit self, mixture: Mixture, at: Spot, spared: [Int] = []) -> Int {
   spec before = old @dishes
-  spec kept = before[if before.size == 40 { 1 } else { 0 }..]
+  spec kept = before.filter(dish => not makes_way(dish, before, spared))
 
   claim @dishes == kept + [Dish { id: result, mixture, at, bites: 48, is_covered: false }]
+  claim @dishes.size == min(before.size + 1, 40)
   claim result == old @next_id and @next_id == result + 1
   claim @served.seed == old @served.seed + mixture.seed * full_bites
   claim @served.meat == old @served.meat + mixture.meat * full_bites
   claim identical(@diets, old @diets) and @flown == old @flown
 
-  if @dishes.size == max_dishes { @clear_at(0) }
+  if @dishes.size == max_dishes {
+    oldest = @dishes.first_where(dish => not spared.has(dish.id)) else panic("all are spared")
+    prove kept == before.filter(dish => dish.id != oldest.id)
+    @clear(oldest.id)
+  }
+
   id = @next_id
   @next_id += 1
   @dishes.push(Dish { id, mixture, at })
   @served = @served.plus(mixture.bite().times(full_bites))
   id
+}
+
+spec fn makes_way(dish: Dish, dishes: [Dish], spared: [Int]) -> Bool {
+  dishes.size == 40
+    and not spared.has(dish.id)
+    and every other in dishes { spared.has(other.id) or dish.id <= other.id }
 }
 
 // Like `move` and `toggle_cover`, this does nothing if the dish has already gone.
