@@ -514,6 +514,43 @@ test "keys alone can serve a dish at a chosen place, cover it, drag it and watch
   expect watched_in(tab) == "Topaz"
 }
 
+test "a covered dish that's dragged over a path by the pointer keeps to the grass" {
+  set_time_limit(20m)
+  tab = open_garden(is_paused: true)
+  for _ in 0..2 { tap(tab, vec2(-20, 30)) }
+  point_at(tab, vec2(-20, 30))
+  tab.pointer_down()
+  for x in -9..0 { point_at(tab, vec2(F32(x) * 2, 30)) }
+  redraw(tab)
+  expect_cover_on_the_way_at(tab, -10)
+
+  for x in 0..=10 { point_at(tab, vec2(F32(x) * 2, 30)) }
+  tab.pointer_up()
+  redraw(tab)
+  expect_cover_on_the_way_at(tab, 20)
+}
+
+test "a covered dish that's dragged over a path by the keys keeps to the grass" {
+  set_time_limit(20m)
+  tab = open_garden(is_paused: true)
+  tab.focus(garden())
+  press_keys(tab, [("left", 10), ("down", 5), ("enter", 2)])
+  tab.key_down("shift")
+  press_keys(tab, [("shift+right", 9)])
+  expect_cover_on_the_way_at(tab, -10)
+
+  press_keys(tab, [("shift+right", 11)])
+  expect_cover_on_the_way_at(tab, 20)
+}
+
+// The way runs from (-20, 30) to (20, 30), and crosses a channel in the middle.
+fn expect_cover_on_the_way_at(tab: BrowserTab, x: Int) {
+  expect hue_at(tab, vec2(0.2, 30)) == :blue
+  for along in [-20, -10, 10, 20] {
+    expect hue_at(tab, vec2(F32(along), 29.6)) == (if along == x { :pale } else { :green })
+  }
+}
+
 test "keys alone can look round a garden that's zoomed in" {
   set_time_limit(5m)
   tab = open_garden(is_paused: true)
