@@ -85,3 +85,41 @@ test "a covered dish is on grass at every step of a drag from one lawn to the ne
   expect world.banquet.dishes
     == [Dish { id: 0, mixture: :pie, at: Spot { x: 200, y: 300 }, bites: 48, is_covered: true }]
 }
+
+// Whether a bowl would be at least 20 inches clear of all but grass.
+fn has_room(outline: [Vec2], at: Vec2) -> Bool {
+  (List.filled_by(24, k => direction(F32(k) * tau / 24) * 2)).all(gap => fits(outline, at + gap))
+}
+
+// Looks at each inch of the circle that's 30 inches nearer to `wanted` than the dish is.
+fn fits_much_nearer(outline: [Vec2], wanted: Vec2, landed: Vec2) -> Bool {
+  radius = (landed - wanted).length() - 3
+  count = (radius * tau * 10).ceil().to_int_clamped()
+  for k in 0..count {
+    if fits(outline, wanted + direction(F32(k) * tau / F32(count)) * radius) { return true }
+  }
+
+  false
+}
+
+fn expect_good_landing(outline: [Vec2], wanted: Spot) {
+  at = layout.from_spot(wanted)
+  landed = layout.from_spot(layout.spot_for_dish(at))
+  expect fits(outline, landed)
+  expect landed == at or not has_room(outline, at)
+  expect not fits_much_nearer(outline, at, landed)
+}
+
+test "wherever a dish is asked for, it stands on grass, there or as near as it fits" (
+  wanted: Spot,
+) {
+  expect_good_landing(bowl_outline(), wanted)
+}
+
+test "all over the garden, a dish stands on grass, where it's asked for or as near as it fits" {
+  set_time_limit(5m)
+  outline = bowl_outline()
+  for y in -490..=490 by 14 {
+    for x in -784..=784 by 14 { expect_good_landing(outline, Spot { x, y }) }
+  }
+}
