@@ -134,7 +134,7 @@ test "at night the lawns are dark, and the lanterns and the palace are lit" {
 test "a dish can be set down, covered, uncovered, dragged and cleared" {
   set_time_limit(20m)
   tab = open_garden()
-  (here, there) = (vec2(66, 39), vec2(66, -39))
+  (here, there) = (vec2(66, 36), vec2(66, -36))
   tab.click("Millet")
   tap(tab, here)
   expect hue_at(tab, here - vec2(0, 0.4)) == :gold
@@ -154,7 +154,7 @@ test "a dish can be set down, covered, uncovered, dragged and cleared" {
 test "a covered dish keeps its cover when it's dragged" {
   set_time_limit(5m)
   tab = open_garden()
-  (here, there) = (vec2(66, 39), vec2(66, -39))
+  (here, there) = (vec2(66, 36), vec2(66, -36))
   for _ in 0..2 { tap(tab, here) }
   drag(tab, here, there)
   expect hue_at(tab, here) == :green and hue_at(tab, there - vec2(0, 0.4)) == :pale
@@ -164,8 +164,8 @@ test "of two dishes in one place, a tap covers the one on top, and a drag moves 
   set_time_limit(20m)
   tab = open_garden(is_paused: true)
 
-  // Each tap on the sky serves a dish at the nearest edge of the garden.
-  (sky, here, there) = (vec2(66, -70), vec2(66, -41), vec2(66, 39))
+  // Each tap on the sky serves a dish at the nearest edge of the grass.
+  (sky, here, there) = (vec2(66, -70), vec2(66, -37.4), vec2(66, 36))
   for mixture in ["Millet", "Venison"] {
     tab.click(mixture)
     tap(tab, sky)
@@ -499,15 +499,15 @@ test "keys alone can serve a dish at a chosen place, cover it, drag it and watch
   tab.press("tab")
   expect tab.is_focused(garden())
 
-  press_keys(tab, [("right", 33), ("down", 9), ("enter", 1)])
-  expect hue_at(tab, vec2(66, 37.6)) == :red
-  (ring, wanted) = (tab.bounding_box(css(".crosshair")), pixel_of(tab, vec2(66, 38)))
+  press_keys(tab, [("right", 33), ("down", 8), ("enter", 1)])
+  expect hue_at(tab, vec2(66, 35.6)) == :red
+  (ring, wanted) = (tab.bounding_box(css(".crosshair")), pixel_of(tab, vec2(66, 36)))
   expect (ring.x + ring.width / 2.0 - wanted.0).abs() < 1.0
   expect (ring.y + ring.height / 2.0 - wanted.1).abs() < 1.0
 
   // On its way, the covered dish passes over the venison at (60.6, 26.5) and leaves it.
-  press_keys(tab, [("enter", 1), ("shift+left", 3), ("shift+up", 12)])
-  expect hue_at(tab, vec2(66, 37.6)) == :green and hue_at(tab, vec2(60, 13.6)) == :pale
+  press_keys(tab, [("enter", 1), ("shift+left", 3), ("shift+up", 11)])
+  expect hue_at(tab, vec2(66, 35.6)) == :green and hue_at(tab, vec2(60, 13.6)) == :pale
   expect hue_at(tab, vec2(60.6, 26.1)) == :red
 
   press_keys(tab, [("left", 4), ("down", 5), ("enter", 1)])
@@ -535,12 +535,17 @@ test "a covered dish that's dragged over a path by the keys keeps to the grass" 
   tab = open_garden(is_paused: true)
   tab.focus(garden())
   press_keys(tab, [("left", 10), ("down", 5), ("enter", 2)])
-  tab.key_down("shift")
+
+  // Shift is pressed afresh for each step there, and held down all the way back.
   press_keys(tab, [("shift+right", 9)])
   expect_cover_on_the_way_at(tab, -10)
 
   press_keys(tab, [("shift+right", 11)])
   expect_cover_on_the_way_at(tab, 20)
+
+  tab.key_down("shift")
+  press_keys(tab, [("left", 20)])
+  expect_cover_on_the_way_at(tab, -20)
 }
 
 // The way runs from (-20, 30) to (20, 30), and crosses a channel in the middle.
@@ -605,11 +610,11 @@ test "the garden and the player's dish come back after the GPU is lost" {
   set_time_limit(5m)
   tab = open_garden()
   tab.click("Pause")
-  tap(tab, vec2(66, 39))
+  tap(tab, vec2(66, 36))
   tab.lose_gpu(missing_for: 1s)
   wait(3s)
   redraw(tab)
-  expect hue_at(tab, vec2(66, 38.6)) == :red and hue_at(tab, vec2(6, 6)) == :blue
+  expect hue_at(tab, vec2(66, 35.6)) == :red and hue_at(tab, vec2(6, 6)) == :blue
 }
 
 test "someone who asks for less motion finds the garden paused" {

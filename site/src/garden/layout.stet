@@ -2,6 +2,7 @@
 // unit is ten of the rules' inches.
 import shading { Vec2, vec2 }
 import ../rules/dish { Spot }
+import ./grass
 
 pub const half_size = vec2(78, 47)
 pub const pool_radius: F32 = 10
@@ -19,15 +20,7 @@ pub fn lawn_center(lawn: Lawn) -> Vec2 {
   lawn_offset * [vec2(-1, -1), vec2(1, -1), vec2(1, 1), vec2(-1, 1)][lawn]
 }
 
-// The nearest place that's at least `margin` from both the garden's edge and the pool.
-fn dry_ground(at: Vec2, margin: F32) -> Vec2 {
-  inside = at.min(half_size - margin).max((half_size - margin) * -1)
-  if inside.length() >= pool_radius + margin { return inside }
-  (inside.normalize() else vec2(0, 1)) * (pool_radius + margin)
-}
-
-// A dish needs room round it for the griffins to stand.
-pub fn spot_for_dish(wanted: Vec2) -> Spot { to_spot(dry_ground(wanted, 6)) }
+pub fn spot_for_dish(wanted: Vec2) -> Spot { grass.nearest_to(to_spot(wanted)) }
 
 pub fn to_spot(at: Vec2) -> Spot {
   inches = (at * inches_per_unit).map(F32.round)
@@ -36,7 +29,4 @@ pub fn to_spot(at: Vec2) -> Spot {
 
 pub fn from_spot(spot: Spot) -> Vec2 { vec2(F32(spot.x), F32(spot.y)) / inches_per_unit }
 
-expect dry_ground(vec2(30, 20), 5) == vec2(30, 20)
-expect dry_ground(vec2(0, 0), 5) == vec2(0, 15)
-expect dry_ground(vec2(-900, 900), 5) == vec2(-73, 42)
 expect from_spot(to_spot(vec2(-12.5, 3))) == vec2(-12.5, 3)

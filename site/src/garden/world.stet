@@ -6,6 +6,7 @@ import ../rules/dish { Dish }
 import ../rules/food { Mixture }
 import ./bursts { Burst }
 import ./court { Court }
+import ./grass
 import ./griffin { Griffin, egg_seconds, flock_size }
 import ./kitchen { Kitchen, Menu }
 import ./layout
@@ -33,6 +34,8 @@ pub type World {
   claim every id: Int {
     if @kitchen.owns(id) { id < @banquet.next_id }
   }
+  // Every dish stands on the grass, whoever served it or moved it.
+  claim every dish in @banquet.dishes { grass.has_room_at(dish.at) }
 
 // A garden with only eggs in it.
 pub fn World.new(menu: Menu, seed: Int = 1) -> World {

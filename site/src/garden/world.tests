@@ -240,7 +240,7 @@ fn make(edit world: World, move: Move) {
   }
 }
 
-test "whatever the player does, dishes stay on dry ground and griffins stay near" (
+test "whatever the player does, dishes stay on the lawns and griffins stay near" (
   moves: List<Move>,
 ) {
   set_time_limit(2m)
@@ -250,7 +250,7 @@ test "whatever the player does, dishes stay on dry ground and griffins stay near
     world.run(0.5)
     for dish in world.banquet.dishes {
       at = layout.from_spot(dish.at)
-      expect at.x.abs() <= 72 and at.y.abs() <= 41 and at.length() > 15.9
+      expect 9 <= at.x.abs() <= 69 and 8 <= at.y.abs() <= 38 and at.length() > 20
     }
 
     expect world.griffins.all(griffin => griffin.flight.at.max_abs_component() < 82)
@@ -258,15 +258,15 @@ test "whatever the player does, dishes stay on dry ground and griffins stay near
 }
 
 test "a near miss picks the nearer of two dishes, and a wide one picks neither" {
-  world = world_with([(:millet, vec2(30, 20)), (:venison, vec2(33, 20))])
+  world = world_with([(:millet, vec2(30, 35)), (:venison, vec2(33, 35))])
   ids = world.banquet.dishes.map(dish => dish.id)
-  expect world.dish_near(vec2(31, 20)) == ids[0] and world.dish_near(vec2(32, 20)) == ids[1]
-  expect world.dish_near(vec2(38, 20)) is none
+  expect world.dish_near(vec2(31, 35)) == ids[0] and world.dish_near(vec2(32, 35)) == ids[1]
+  expect world.dish_near(vec2(38, 35)) is none
 }
 
 test "a near miss of two dishes in one place picks the one on top" {
-  world = world_with([(:millet, vec2(30, 20)), (:venison, vec2(30, 20))])
-  expect world.dish_near(vec2(30, 17)) == world.banquet.dishes[1].id
+  world = world_with([(:millet, vec2(30, 35)), (:venison, vec2(30, 35))])
+  expect world.dish_near(vec2(30, 32)) == world.banquet.dishes[1].id
 }
 
 test "a dish that's dragged out of sight is no longer fetched" {

@@ -1,5 +1,6 @@
 // The keyboard's pointer in the garden. The arrows move it, Shift drags, and Enter taps.
 import shading { Vec2, vec2 }
+import ../garden/layout
 import ./game
 import ./pointer
 import ./touch
@@ -15,7 +16,7 @@ live at = pointer.camera.nearest_in_view(@last_moved_to)
 
 pub fn press(event: KeyEvent) {
   if event.ctrl or event.alt or event.meta { return }
-  if not event.shift or event.key == "Shift" { @held_dish = none }
+  if not event.shift or (event.key == "Shift" and not is_dish_waiting()) { @held_dish = none }
   match event.key {
     "ArrowLeft" => step(vec2(-1, 0), event.shift)
     "ArrowRight" => step(vec2(1, 0), event.shift)
@@ -26,6 +27,14 @@ pub fn press(event: KeyEvent) {
   }
 
   event.prevent_default()
+}
+
+// While the crosshair crosses a path or a nest, the dish that it drags waits on the nearest grass.
+// It couldn't be picked up again from here, so a fresh press of Shift keeps hold of it.
+fn is_dish_waiting() -> Bool {
+  id = @held_dish else return false
+  dish = game.world.banquet.dish(id) else return false
+  dish.at == layout.spot_for_dish(@at) and dish.at != layout.to_spot(@at)
 }
 
 fn step(way: Vec2, is_dragging: Bool) {
