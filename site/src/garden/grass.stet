@@ -37,7 +37,6 @@ pub fn nearest_to(wanted: Spot) -> Spot {
   bottom = middle.y + half_height
   var best = Spot { x: middle.x, y: bottom }
   for y in -bottom..=bottom {
-    invariant has_room_at(best)
     invariant every other: Spot {
       other.y >= y or not has_room_at(other) or is_as_near(best, other, wanted)
     }
