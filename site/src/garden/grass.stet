@@ -7,10 +7,11 @@ const middle = Spot { x: 390, y: 235 }
 const half_width = 285
 const half_height = 139
 
-// Its hedge curves in round the fountain's court, and round a lantern at each corner.
+// Its hedge curves in round the fountain's court, and round each corner, which is `to_corner` from
+// the middle.
 const court_radius = 223
-const lantern = Spot { x: 360, y: 205 }
-const lantern_radius = 111
+const to_corner = Spot { x: 360, y: 205 }
+const corner_radius = 111
 
 // The nest is a circle that's drawn out to each side.
 const nest_radius = 74
@@ -22,7 +23,7 @@ pub spec fn has_room_at(spot: Spot) -> Bool {
   across <= half_width
     and down <= half_height
     and is_outside(x, y, court_radius)
-    and is_outside(lantern.x - across, lantern.y - down, lantern_radius)
+    and is_outside(to_corner.x - across, to_corner.y - down, corner_radius)
     and is_outside(max(across - nest_stretch, 0), down, nest_radius)
 }
 
@@ -76,7 +77,7 @@ fn nearest_in_row(wanted: Inches, y: Inches) -> Inches? {
   down = (y.abs() - middle.y).abs()
   if down > half_height { return none }
 
-  reach = min(half_width, lantern.x - half_chord(lantern_radius, lantern.y - down))
+  reach = min(half_width, to_corner.x - half_chord(corner_radius, to_corner.y - down))
   (left, right) = (max(middle.x - reach, half_chord(court_radius, y.abs())), middle.x + reach)
   gap = if down < nest_radius { nest_stretch + half_chord(nest_radius, down) } else { 0 }
 
@@ -88,7 +89,7 @@ fn nearest_in_row(wanted: Inches, y: Inches) -> Inches? {
   if wanted < 0 { -x } else { x }
 }
 
-// How far along a row a circle reaches, where the row is `offset` from its center.
+// The first inch that's outside a circle, along a row that's `offset` from its center.
 fn half_chord(radius: Int, offset: Int) -> Int {
   require 0 <= radius and 0 <= offset
   claim 0 <= result <= radius
