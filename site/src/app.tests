@@ -14,7 +14,7 @@ with test_tabs
 test "the garden has lawns, paths and a pool" {
   set_time_limit(5m)
   tab = open_garden()
-  expect hue_at(tab, vec2(-20, -39)) == :green
+  expect hue_at(tab, vec2(-62, -12)) == :green
   expect hue_at(tab, vec2(40, 46)) == :gray
   expect hue_at(tab, vec2(6, 6)) == :blue
 }
@@ -213,18 +213,19 @@ test "the ring of sight is drawn round the watched griffin, 46 units out" {
 test "a tap on the tip of a grown griffin's wing watches it, and serves nothing" {
   set_time_limit(5m)
   tab = open_garden(is_paused: true)
-  (before, wing_tip) = (read_accounts(tab), vec2(-52.5, -45))
+  (before, wing_tip) = (read_accounts(tab), vec2(-61.4, -39))
   expect hue_at(tab, wing_tip) == :gold
 
   tap(tab, wing_tip)
-  expect watched_in(tab) == "Quince" and read_accounts(tab) == before
+  expect watched_in(tab) == "Marigold" and read_accounts(tab) == before
 }
 
 test "a tap on a griffin that stands before a dish watches it, and leaves the dish uncovered" {
   set_time_limit(5m)
   tab = open_garden(is_paused: true)
-  tap(tab, vec2(-55.8, 36.5))
-  expect watched_in(tab) == "Nutmeg" and hue_at(tab, vec2(-52.6, 34.3)) == :gold
+  drag(tab, vec2(-53.4, 34.8), vec2(-57.4, 33.4))
+  tap(tab, vec2(-59.6, 33.4))
+  expect watched_in(tab) == "Nutmeg" and hue_at(tab, vec2(-56.6, 32.9)) == :gold
 }
 
 test "a press on a flying griffin watches it, though it has flown on by the release" {
@@ -284,14 +285,17 @@ fn hindquarters_after(dish: Str) -> List<Hue> {
   tab.set_frame_rate(10)
   expect becomes_true(3s, () => tab.is_visible("Eating {dish}."))
 
+  // It's nearly at the end of its last meal.
+  wait(500ms)
+  expect tab.is_visible("Eating {dish}.")
   tab.click("Pause")
   redraw(tab)
-  hues = List.filled_by(60, k => portrait_hue(tab, vec2(F32(k % 6) + 0.5, F32(k / 6) + 0.5) * -1))
+  hues = List.filled_by(240, k => portrait_hue(tab, (vec2(F32(k % 12), F32(k / 12)) + 0.5) / -2))
   tab.close()
   hues
 }
 
-// Nutmeg is lean at first, and 52 seconds of pilaf take it to 33 seed too much.
+// Nutmeg is lean at first, and 52 seconds of pilaf take it to 31 seed too much.
 test "a griffin that overeats is seen to grow a belly" {
   set_time_limit(5m)
   tab = open_garden()
@@ -302,7 +306,7 @@ test "a griffin that overeats is seen to grow a belly" {
   tab.type("The kitchen's menu", "Nothing but pilaf")
   hurry_through(tab, 52s)
   expect tab.texts(css("#inspector dd"))
-    == ["96 of 63", "33 too much", "90 of 153", "63 short", "All wings"]
+    == ["94 of 63", "31 too much", "86 of 153", "67 short", "All wings"]
   expect lean <= 5 and depth_of_belly(tab) >= 10
 }
 
@@ -505,12 +509,12 @@ test "keys alone can serve a dish at a chosen place, cover it, drag it and watch
   expect (ring.x + ring.width / 2.0 - wanted.0).abs() < 1.0
   expect (ring.y + ring.height / 2.0 - wanted.1).abs() < 1.0
 
-  // On its way, the covered dish passes over the venison at (60.6, 26.5) and leaves it.
-  press_keys(tab, [("enter", 1), ("shift+left", 3), ("shift+up", 11)])
-  expect hue_at(tab, vec2(66, 35.6)) == :green and hue_at(tab, vec2(60, 13.6)) == :pale
-  expect hue_at(tab, vec2(60.6, 26.1)) == :red
+  // On its way, the covered dish passes over the venison at (52.5, 11.7) and leaves it.
+  press_keys(tab, [("enter", 1), ("shift+left", 7), ("shift+up", 12), ("shift+right", 6)])
+  expect hue_at(tab, vec2(66, 35.6)) == :green and hue_at(tab, vec2(64, 11.6)) == :pale
+  expect hue_at(tab, vec2(52.5, 11.3)) == :red
 
-  press_keys(tab, [("left", 4), ("down", 5), ("enter", 1)])
+  press_keys(tab, [("left", 6), ("down", 6), ("enter", 1)])
   expect watched_in(tab) == "Topaz"
 }
 

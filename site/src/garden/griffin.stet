@@ -43,7 +43,7 @@ pub fn Griffin.new(seat: Seat, hatches_in: F32, generation: Int = 0) -> Griffin 
 
 fn nest_of(seat: Seat) -> Vec2 { layout.lawn_center(seat / flock_size) }
 
-// A flock spaces itself evenly round a nest or a dish, and each flock is turned a little further.
+// A flock spaces itself evenly round its nest, and each flock is turned a little further.
 fn bearing_of(seat: Seat) -> F32 {
   F32(seat % flock_size) * tau / flock_size + F32(seat / flock_size) * tau / 10
 }
@@ -118,10 +118,12 @@ fn Griffin.approach(edit self, dish: Dish, seconds: F32) {
   @flight.steer(@place_at(dish), layout.from_spot(dish.at), seconds)
 }
 
-// An older griffin is larger, and stands further back.
+// A flock stands behind a dish and to its sides, since one that stood in front would hide it. Each
+// flock is turned a little further. An older griffin is larger, and stands further back.
 fn Griffin.place_at(self, dish: Dish) -> Vec2 {
-  ring = vec2(5, 3).mix(vec2(8, 4.6), @lived / youth_seconds)
-  layout.from_spot(dish.at) + direction(bearing_of(@seat)) * ring + vec2(0, 0.8)
+  degrees = F32(164 + @seat % flock_size * 47 + @seat / flock_size * 8)
+  ring = vec2(6, 4).mix(vec2(8.8, 6), @lived / youth_seconds)
+  layout.from_spot(dish.at) + direction(degrees.to_radians()) * ring + vec2(0, 0.8)
 }
 
 // It circles its own lawn, in case there's a dish just out of sight.

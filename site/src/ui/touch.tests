@@ -5,6 +5,8 @@ import ../art/scene
 import ../garden/kitchen { Menu }
 import ../garden/layout
 import ../rules/dish { Dish }
+import ../rules/food { Mixture }
+import ../rules/growth { Stage }
 
 // A grid of places all over a square.
 fn places_round(middle: Vec2, half_width: F32) -> List<Vec2> {
@@ -66,4 +68,48 @@ test "a touch that's well clear of every griffin and dish is aimed at the ground
     if world.banquet.dishes.any(dish => (layout.from_spot(dish.at) - at).length() < 5) { continue }
     expect target_at(world, at) == :ground
   }
+}
+
+// The percentage of a dish's food that no griffin, nor the haze round one, is painted over.
+fn food_in_view(world: World, dish: Dish) -> Int {
+  (figures, noon) = (scene.figures_in(world), Light.at(0.0))
+  food = places_round(layout.from_spot(dish.at), 3).filter(at => {
+    color = Bowl.of(dish, 9).color_at(at, noon, 0.001)
+    color.r > 0.2 and color.b < color.r * 0.2
+  })
+
+  clear =
+    food.count(at => figures.all(painted => anatomy.color_at(painted, at, white, 0.001).a < 0.5))
+  clear * 100 / food.size
+}
+
+// How many griffins are eating from a dish, or none if another is passing by or sleeping there.
+fn diners_at(world: World, dish: Dish) -> Int? {
+  near = world.griffins.filter(
+    griffin => (griffin.flight.feet() - layout.from_spot(dish.at)).length() < 14
+  )
+  if near.all(griffin => griffin.doing is :eating(_)) { near.size } else { none }
+}
+
+test "whatever a flock's age and build, the food that it's eating shows and can be tapped" {
+  set_time_limit(5m)
+  (flock, mixture) = (each(0..4), each(Mixture.millet, :pilaf, :pie, :stew, :venison))
+  var world = World(:closed), stages = Set<Stage>()
+  world.run(F32(flock) * 39)
+  for _ in 0..720 {
+    if world.banquet.dishes.is_empty() { world.serve(mixture, layout.lawn_center(flock) * 1.55) }
+    world.run(0.2)
+    dish = world.banquet.dishes.first() else continue
+    diners = diners_at(world, dish) else continue
+    if diners == 0 { continue }
+    if diners == 5 {
+      stages.add(growth.stage_at(world.banquet.diets[flock * 5].age))
+    }
+
+    expect food_in_view(world, dish) >= 75
+    expect target_at(world, layout.from_spot(dish.at)) == :dish(dish.id)
+  }
+
+  // The young may want so few bites of a pure food that all five never meet at it.
+  expect stages.has(:yearling) and (stages.size == 4 or mixture is :millet | :venison)
 }
