@@ -2,12 +2,13 @@
 // and this only takes it there.
 import math { tau }
 import shading { Vec2, direction, saturate, vec2 }
+import ../rules/band { Band }
 import ../rules/banquet { Banquet, Seat, seat_count }
 import ../rules/choice
 import ../rules/diet { Diet }
 import ../rules/dish { Dish, Spot }
 import ../rules/food { Food }
-import ../rules/growth { full_grown }
+import ../rules/growth { Age, full_grown, spurts_per_stage }
 import ./flight { Flight }
 import ./layout { lawn_count }
 import ./names
@@ -31,6 +32,7 @@ pub type Griffin {
   pub readonly lived: F32,
   pub readonly doing: Doing = :in_egg,
   pub readonly history: List<Food> = [Food {}],
+  pub readonly bands: List<Band> = [],
   pub readonly chewing: F32 = 0,
   pub readonly drowsiness: F32 = 0,
   patience: F32 = 0,
@@ -50,11 +52,30 @@ fn bearing_of(seat: Seat) -> F32 {
 
 pub fn Griffin.name(self) -> Text { names.numbered(@generation * seat_count + @seat) }
 
-pub fn Griffin.is_gone(self) -> Bool { @lived >= youth_seconds + farewell_seconds }
+pub fn Griffin.is_gone(self) -> Bool {
+  @doing is :leaving and @lived >= youth_seconds + farewell_seconds
+}
+
+// It has a band for each stage that's behind it, and only sets off once it's full grown.
+pub spec fn Griffin.is_banded_for(self, age: Age) -> Bool {
+  if @doing is :leaving {
+    age == 12 and @bands.size == 4
+  } else {
+    @bands.size == max(age - 1, 0) / 3
+  }
+}
 
 pub fn Griffin.step(edit self, edit banquet: Banquet, seconds: F32) {
+  proved require @is_banded_for(banquet.diets[@seat].age)
   spec eye = layout.to_spot(old @flight.at)
+  spec before = old banquet.diets[@seat]
 
+  // A band goes by what it had eaten before this step's spurt or bite, and the earlier ones stay.
+  claim @bands == old @bands or @bands == old @bands + [band.earned_by(before)]
+  claim (@bands != old @bands)
+    == ((before.age is 3 | 6 | 9 and banquet.diets[@seat].age != before.age)
+      or (@doing is :leaving and (old @doing) is not :leaving))
+  claim @is_banded_for(banquet.diets[@seat].age)
   claim @lived < 0 or follows_the_rule(@doing, banquet.diets[@seat], eye, banquet.dishes)
   claim explains(@doing, old banquet.diets[@seat].eaten, banquet.diets[@seat].eaten)
   claim @seat == old @seat
@@ -67,9 +88,12 @@ pub fn Griffin.step(edit self, edit banquet: Banquet, seconds: F32) {
   is_settled = @doing is :resting and @flight.lift < 0.1
   @drowsiness = saturate(@drowsiness + seconds * (if is_settled { 1.2 } else { -6 }))
   if @lived < 0 { return }
-  if @lived >= youth_seconds { return @leave(seconds) }
 
-  if @lived >= F32(banquet.diets[@seat].age) * spurt_seconds {
+  diet = banquet.diets[@seat]
+  if @doing is :leaving { return @leave(seconds) }
+  if @lived >= F32(diet.age) * spurt_seconds {
+    if diet.age > 0 and diet.age % spurts_per_stage == 0 { @bands.push(band.earned_by(diet)) }
+    if diet.age == full_grown { return @leave(seconds) }
     banquet.grow(@seat)
     @patience = search_seconds
   }

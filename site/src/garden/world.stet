@@ -30,6 +30,7 @@ pub type World {
   // Each griffin eats for its own seat.
   claim @griffins.size == seat_count
     and every seat in 0..seat_count { @griffins[seat].seat == seat }
+  claim every seat in 0..seat_count { @griffins[seat].is_banded_for(@banquet.diets[seat].age) }
   // The kitchen holds no id that a later dish could be given.
   claim every id: Int {
     if @kitchen.owns(id) { id < @banquet.next_id }

@@ -1,7 +1,7 @@
 // A griffin grows in spurts. Each one raises its target, in a proportion that depends on its stage.
 import ./food { Food }
 
-const spurts_per_stage = 3
+pub const spurts_per_stage = 3
 pub const full_grown = 12
 
 // How many spurts a griffin has had. An egg has had none.
