@@ -1,6 +1,7 @@
 import shading { Vec2, direction, vec2 }
 import test_tabs { BrowserTab, TestColor, becomes_true, css, open_tab, wait }
-import ./art/figure { Body }
+import ./art/anatomy
+import ./art/figure { Body, Figure }
 import ./garden/layout
 import ./garden/ribbons { Stitch }
 import ./garden/world { World }
@@ -293,6 +294,23 @@ fn hindquarters_after(dish: Str) -> List<Hue> {
   hues = List.filled_by(240, k => portrait_hue(tab, (vec2(F32(k % 12), F32(k / 12)) + 0.5) / -2))
   tab.close()
   hues
+}
+
+// Tansy is asleep with two blue bands, so its tail lies level.
+test "a griffin's bands show in its portrait, and in the garden when it's zoomed in" {
+  set_time_limit(5m)
+  tab = open_garden(is_paused: true)
+  for _ in 0..4 { tab.click("Previous griffin") }
+  tab.click("Zoom in")
+  redraw(tab)
+
+  // Zooming doubles each place's distance from (0, -11).
+  tansy = Figure.in_seat(World.under_way(), 6)
+  for stage, middle in anatomy.middles_of_bands(tansy) {
+    in_garden = color_at(tab, (tansy.feet + middle * tansy.unit()) * 2 + vec2(0, 11))
+    in_portrait = portrait_hue(tab, middle * tansy.unit() / tansy.body.extent().pow(0.7))
+    expect (hue_of(in_garden) == :blue) == (stage < 2) and (in_portrait == :blue) == (stage < 2)
+  }
 }
 
 // Nutmeg is lean at first, and 52 seconds of pilaf take it to 31 seed too much.

@@ -7,7 +7,7 @@ import shading {
 import ./figure { Figure }
 import ./light { Light }
 import ./paint { Paint, gold, ink, ivory, red }
-import ./shapes { blend, circle, ellipse, repeat, stroke }
+import ./shapes { blend, circle, ellipse, rectangle, repeat, stroke }
 
 const tawny = srgb(0xf2754e)
 const crimson = srgb(0xa81c34)
@@ -56,7 +56,8 @@ fn paint_griffin(edit paint: Paint, standing: Vec2, figure: Figure) {
   // A dark haze sets it apart from the ribbons, which have the same colors.
   paint.wash(-1, ink, smoothstep(5.5, 1.5, ((at + vec2(0, 3.2)) * vec2(1, 1.4)).length()) * 0.7)
   paint_wing(edit paint, at - vec2(0.7, -3.3), figure, 0.4, far_side)
-  paint_tail(edit paint, at, figure)
+  tail = joints_of_tail(figure)
+  paint_tail(edit paint, at, tail, figure)
   paint_haunch(edit paint, at - vec2(0.6, -0.05), figure, far_side)
   paint_talon(edit paint, at - vec2(0.6, -0.05), figure, far_side)
   paint_trunk(edit paint, at, figure)
@@ -64,6 +65,7 @@ fn paint_griffin(edit paint: Paint, standing: Vec2, figure: Figure) {
   paint_talon(edit paint, at, figure, white)
   paint_forequarters(edit paint, at, figure)
   paint_wing(edit paint, at - vec2(0.4, -3), figure, 0, white)
+  paint_bands(edit paint, at, tail, figure)
 }
 
 // Each flock has its own color, for its eggs and its collars.
@@ -115,18 +117,43 @@ fn paint_haunch(edit paint: Paint, at: Vec2, figure: Figure, shade: Rgb) {
   paint.outline(blend(thigh, min(shank, foot), 0.3), fur * shade)
 }
 
-fn paint_tail(edit paint: Paint, at: Vec2, figure: Figure) {
+// They go from the rump to the tip.
+fn joints_of_tail(figure: Figure) -> [Vec2; 6] {
   size = figure.body.haunches / figure.body.frame
-  var joint = vec2(-1.7 - size * 1.35, -1.9 - size), tail: F32 = 9
+  var joints = [vec2(-1.7 - size * 1.35, -1.9 - size); 6]
   for k in 0..5 {
     curl = sin(F32(k) * 0.55) * (1.6 - max(figure.lift, figure.doze) * 1.2)
-    next = joint - direction(curl + sin(figure.lived * 3 - F32(k) * 0.7) * 0.3) * 0.55
-    tail = min(tail, stroke(at, joint, next, 0.16, 0.16))
-    joint = next
+    joints[k + 1] = joints[k] - direction(curl + sin(figure.lived * 3 - F32(k) * 0.7) * 0.3) * 0.7
+  }
+
+  joints
+}
+
+fn paint_tail(edit paint: Paint, at: Vec2, joints: [Vec2; 6], figure: Figure) {
+  size = figure.body.haunches / figure.body.frame
+  var tail: F32 = 9
+  for k in 0..5 {
+    tail = min(tail, stroke(at, joints[k], joints[k + 1], 0.16, 0.16))
   }
 
   paint.outline(tail, red)
-  paint.outline(stroke(at, joint, joint - vec2(0.6, 0.4) * size, 0.4 * size, 0.05), tawny)
+  paint.outline(stroke(at, joints[5], joints[5] - vec2(0.6, 0.4) * size, 0.4 * size, 0.05), tawny)
+}
+
+// The first is at the tip of the tail, so that a portrait's bands read from left to right. Each has
+// an ivory edge, since fur and feathers are red and gold too.
+fn paint_bands(edit paint: Paint, at: Vec2, joints: [Vec2; 6], figure: Figure) {
+  var shapes = [F32(9); 4]
+  for stage in 0..4 {
+    if figure.bands[stage].a == 0 { continue }
+    (from, to) = (joints[4 - stage], joints[5 - stage])
+    (along, offset) = ((to - from).normalize_or_zero(), at - from.mix(to, 0.5))
+    on_band = vec2(offset.dot(along), offset.dot(along.perpendicular()))
+    shapes[stage] = rectangle(on_band, Vec2.zero(), vec2(0.12, 0.4)) - 0.16
+  }
+
+  paint.outline(min(min(shapes[0], shapes[1]), min(shapes[2], shapes[3])) - 0.11, ivory)
+  for stage in 0..4 { paint.fill(shapes[stage], figure.bands[stage].rgb()) }
 }
 
 // ## The eagle half

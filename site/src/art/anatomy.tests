@@ -1,14 +1,16 @@
+import ../rules/band { Band }
 import ../rules/diet { Diet }
 import ../rules/food { Food }
 import ../rules/growth { full_grown }
-import ./figure { Body }
+import ./figure { Body, band_colors }
 
 type Pose = standing | flying | pecking | sleeping
 
 // An adult's target is 216 of each.
-fn adult(seed: Size, meat: Size, pose: Pose) -> Figure {
+fn adult(seed: Size, meat: Size, pose: Pose, bands: List<Band> = []) -> Figure {
   Figure {
     body: Body.of(Diet { age: full_grown, eaten: Food { seed, meat } }),
+    bands: band_colors(bands),
     feet: Vec2.zero(),
     shadow: Vec2.zero(),
     scale: 1,
@@ -47,4 +49,51 @@ test "a griffin that has only gone short has no belly" {
   pose = each(Pose.all)
   (seed, meat) = each((216, 100), (100, 216), (100, 100))
   expect underside_of(adult(seed, meat, pose)) - underside_of(adult(216, 216, pose)) < 0.1
+}
+
+fn band_painted(color: Rgba) -> Band? {
+  Band.all.first_where(band => {
+    miss = (band_colors([band])[0].rgb() - color.rgb()).map(abs)
+    miss.r + miss.g + miss.b < 0.01
+  })
+}
+
+// What shows a little to one side of each band's middle, where a bare tail isn't.
+fn bands_seen(figure: Figure) -> List<Band?> {
+  middles = middles_of_bands(figure)
+  side = (middles[1] - middles[2]).normalize_or_zero().perpendicular() * 0.3
+  middles.map(middle => {
+    at = (middle + side).rotate(direction(figure.peck * 0.16))
+    band_painted(color_at(figure, at * figure.unit(), white, 0.01))
+  })
+}
+
+test "in any pose and build, a griffin shows its bands in order" {
+  (pose, (seed, meat)) =
+    (each(Pose.all), each((216, 216), (260, 130), (130, 260), (216, 0), (0, 216), (0, 0)))
+  bands: List<Band> = each([:red, :blue, :gold, :grey], [:gold, :gold, :red, :blue])
+  expect bands_seen(adult(seed, meat, pose, bands)) == bands.map(band => some(band))
+}
+
+test "a band that hasn't been earned isn't painted" {
+  expect bands_seen(adult(216, 216, :standing, [:blue])) == [:blue, none, none, none]
+}
+
+test "in any pose and build, the tail stays within the square that's drawn" (
+  seed: u8,
+  meat: u8,
+  pose: Pose,
+) {
+  figure = adult(seed, meat, pose, [:red, :red, :red, :red])
+  for k in 0..60 {
+    on_left_edge = figure.middle() + vec2(-1, F32(k) / 30 - 1) * figure.span()
+    expect color_at(figure, on_left_edge, white, 0.01).a < 0.1
+  }
+}
+
+// Where each band would be, in the drawing's own units, before a peck tips the griffin forward.
+pub fn middles_of_bands(figure: Figure) -> List<Vec2> {
+  joints = joints_of_tail(figure)
+  sunk = vec2(0, figure.doze * (1.1 + sin(figure.lived * 2.5) * 0.07))
+  List.filled_by(4, stage => joints[4 - stage].mix(joints[5 - stage], 0.5) + sunk)
 }

@@ -1,12 +1,15 @@
 // Turns a griffin and its diet into the few numbers from which it's painted.
 import math { pi }
-import shading { Quad, Rgba, Vec2, abs, mix, saturate, sin, smoothstep, vec2 }
+import shading {
+  Quad, Rgb, Rgba, Vec2, abs, mix, saturate, sin, smoothstep, srgb, transparent, vec2,
+}
 import ../garden/griffin { chew_seconds, flock_size }
 import ../garden/world { World }
+import ../rules/band { Band }
 import ../rules/banquet { Seat }
 import ../rules/diet { Diet }
 import ../rules/growth { full_grown }
-import ./paint { ink }
+import ./paint { gold, ink, red }
 
 const adult_target = growth.target_at(full_grown)
 
@@ -29,9 +32,24 @@ pub fn Body.of(diet: Diet) -> Body {
 // How much room it needs, compared with an adult. Haunches don't reach as far as wings do.
 pub fn Body.extent(self) -> F32 { max(@frame, max(@wings, @haunches * 0.8)) }
 
+table color_of(band: Band) -> Rgb {
+  :blue => srgb(0x2f7bff)
+  :grey => srgb(0x8a8d94)
+  :gold => gold
+  :red  => red
+}
+
+// The color of each stage's band, which is clear until it has been earned.
+pub fn band_colors(bands: [Band]) -> [Rgba; 4] {
+  var colors = [transparent; 4]
+  for stage, band in bands { colors[stage] = color_of(band).opaque() }
+  colors
+}
+
 // `flap` is the angle of the wingbeat. `lift`, `peck` and `doze` are poses that go from 0 to 1.
 pub data Figure {
   body: Body,
+  bands: [Rgba; 4],
   feet: Vec2,
   shadow: Vec2,
   scale: F32,
@@ -54,6 +72,7 @@ pub fn Figure.in_seat(world: World, seat: Seat) -> Figure {
   nearness = if griffin.doing is :leaving { smoothstep(-72, -42, flight.at.y) } else { 1 }
   Figure {
     body: Body.of(world.banquet.diets[seat]),
+    bands: band_colors(griffin.bands),
     feet: flight.feet(),
     shadow: flight.shadow(),
     scale: life_size * max(nearness, 0.01),
@@ -80,7 +99,10 @@ pub fn Figure.unit(self) -> F32 { @scale * @body.frame }
 
 pub fn Figure.middle(self) -> Vec2 { @feet - vec2(0, 3.5 * @unit()) }
 
-pub fn Figure.quad(self) -> Quad { Quad.square(@middle(), 7.5 * @scale * @body.extent()) }
+// How far from its middle any part of it may be painted.
+pub fn Figure.span(self) -> F32 { 8 * @scale * @body.extent() }
+
+pub fn Figure.quad(self) -> Quad { Quad.square(@middle(), @span()) }
 
 pub fn Figure.shadow_quad(self) -> Quad { Quad.rectangle(@shadow, vec2(9, 3) * @unit(), 0) }
 
