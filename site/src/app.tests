@@ -387,6 +387,18 @@ test "pausing stops a griffin from growing, and hurrying makes it grow four time
   expect tab.is_visible("A fledgling needs 30 seed to 6 meat.")
 }
 
+// With no GPU, no time passes. Juniper is 55.8 seconds old, Garnet 16.8 and Quince 133.1.
+test "the panel names a griffin's bands, and gives the seconds left in its stage" {
+  tab = open_tab("/")
+  tab.press("n")
+  expect tab.texts(css("#bands > div")) == ["Bands: blue", "17 seconds left in this stage."]
+  for _ in 0..5 { tab.press("n") }
+  expect tab.texts(css("#bands > div")) == ["No bands yet.", "20 seconds left in this stage."]
+  for _ in 0..8 { tab.press("n") }
+  expect tab.texts(css("#bands > div"))
+    == ["Bands: blue, blue, blue", "11 seconds left in this stage."]
+}
+
 // Saffron has had its last spurt at first, and leaves ten seconds later.
 test "a full-grown griffin that has eaten its fill isn't said to await a spurt" {
   set_time_limit(5m)

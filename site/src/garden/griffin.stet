@@ -18,6 +18,7 @@ pub const egg_seconds: F32 = 6
 pub const spurt_seconds: F32 = 12
 pub const chew_seconds: F32 = 0.55
 const search_seconds: F32 = 4
+const stage_seconds: F32 = spurt_seconds * spurts_per_stage
 const youth_seconds: F32 = spurt_seconds * full_grown
 const farewell_seconds: F32 = 6
 
@@ -54,6 +55,12 @@ pub fn Griffin.name(self) -> Text { names.numbered(@generation * seat_count + @s
 
 pub fn Griffin.is_gone(self) -> Bool {
   @doing is :leaving and @lived >= youth_seconds + farewell_seconds
+}
+
+// This is rounded up. An egg isn't in a stage yet, and one that's leaving has finished them all.
+pub fn Griffin.seconds_left_in_stage(self) -> Int? {
+  if @doing is :in_egg | :leaving { return none }
+  (F32(@bands.size + 1) * stage_seconds - @lived).ceil().to_int()
 }
 
 // It has a band for each stage that's behind it, and only sets off once it's full grown.

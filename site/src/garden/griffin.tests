@@ -62,3 +62,16 @@ test "each band comes as its stage ends, and the last as the griffin sets off" {
 test "a visitor finds the oldest flock with three blue bands" {
   expect World.under_way().griffins[..5].all(oldest => oldest.bands == [:blue, :blue, :blue])
 }
+
+test "the seconds left in each stage count down from 36 to 1, and end as its band comes" {
+  var world = World(:closed)
+  expect world.griffins[5].seconds_left_in_stage() is none
+  world.run(0.5)
+  for second in 0..144 {
+    expect world.griffins[0].seconds_left_in_stage() == 36 - second % 36
+    expect world.griffins[0].bands.size == second / 36
+    world.run(1)
+  }
+
+  expect world.griffins[0].seconds_left_in_stage() is none
+}

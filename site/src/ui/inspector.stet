@@ -5,6 +5,7 @@ import ../garden/griffin { Doing }
 import ../rules/diet { Diet }
 import ../rules/food { Food }
 import ../rules/growth
+import ./bands { BandNames }
 import ./chart { Chart }
 import ./game
 
@@ -14,6 +15,8 @@ pub view Inspector() {
   live diet = game.world.banquet.diets[game.watched]
   live name = game.world.griffins[game.watched].name()
   live history = game.world.griffins[game.watched].history
+  live worn = game.world.griffins[game.watched].bands
+  live seconds_left = game.world.griffins[game.watched].seconds_left_in_stage()
   live activity = describe_doing(game.world.griffins[game.watched].doing, @diet)
 
   <section id="inspector">
@@ -34,6 +37,14 @@ pub view Inspector() {
       on.mount={@portrait = element}
     ></canvas>
     <p>{@activity}</p>
+    <div id="bands">
+      <div>
+        if @worn.is_empty() { "No bands yet." } else { "Bands: " <BandNames bands={@worn}/> }
+      </div>
+      if @seconds_left is some(seconds) {
+        <div class="muted">"{seconds.with_noun("second", "seconds")} left in this stage."</div>
+      }
+    </div>
     <div class="diet">
       <Chart diet={@diet} history={@history}/>
       <dl>
