@@ -421,8 +421,10 @@ test "the first flock to leave grants the Queen's first wish, to fireworks" {
 
   wait(800ms)
   redraw(tab)
-  expect tab.is_visible("The Queen is delighted. Now she wants five that are all haunches.")
+  expect tab.is_visible("The Queen is delighted. Now she wants five banded red, red, blue, blue.")
   expect tab.is_visible("1 granted")
+  expect tab.is_visible("Only meat for two stages, and then both foods.")
+  expect tab.is_visible("It can no longer suit the commission.")
   expect has_red_over_the_dome(tab)
 
   // New eggs lie in its nest.

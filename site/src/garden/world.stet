@@ -4,6 +4,7 @@ import ../rules/banquet { Banquet, Seat, seat_count }
 import ../rules/diet { Diet }
 import ../rules/dish { Dish }
 import ../rules/food { Mixture }
+import ./adult { Adult }
 import ./bursts { Burst }
 import ./court { Court }
 import ./grass
@@ -11,6 +12,7 @@ import ./griffin { Griffin, egg_seconds, flock_size }
 import ./kitchen { Kitchen, Menu }
 import ./layout
 import ./ribbons { Ribbons }
+import ./wish
 
 // The flocks hatch in turn, so there's always one at each stage of life.
 const seconds_between_flocks: F32 = 39
@@ -83,15 +85,17 @@ fn World.step(edit self, seconds: F32) {
 }
 
 fn World.replace_with_egg(edit self, seat: Seat) {
-  spec leaver = old @banquet.diets[seat]
+  proved require @griffins[seat].doing is :leaving
+  spec leaver = Adult { bands: old @griffins[seat].bands, eaten: old @banquet.diets[seat].eaten }
 
   // The Queen judges the griffin that left, and not the egg that follows it.
-  claim (@court != old @court) == court.is_wanted(leaver, old @court.wish())
+  claim (@court != old @court) == wish.is_wanted(leaver, old @court.wish())
   claim @court == old @court or @court.pleased_in_all() == old @court.pleased_in_all() + 1
   claim identical(@banquet.dishes, old @banquet.dishes)
   claim @banquet.diets[seat] == Diet {} and @griffins[seat].doing == :in_egg
 
-  if @court.receive(@banquet.diets[seat]) { @light_fireworks() }
+  adult = Adult { bands: @griffins[seat].bands, eaten: @banquet.diets[seat].eaten }
+  if @court.receive(adult) { @light_fireworks() }
   @banquet.release(seat)
   @griffins[seat] = Griffin(seat, egg_seconds, generation: @griffins[seat].generation + 1)
 }

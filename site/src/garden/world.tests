@@ -1,6 +1,7 @@
 import shading { vec2 }
 import ../rules/diet { Diet }
 import ../rules/food { Food }
+import ./raising { Fare, both, millet, raise, venison }
 
 // Seat 0's nest is at (-39, -23.5), and its flock is the first to hatch.
 fn world_with(dishes: [(Mixture, Vec2)]) -> World {
@@ -120,11 +121,30 @@ test "the ribbon to a mixture has that mixture's share of seed" {
   )
 }
 
-test "each of the Queen's wishes is granted by the right menu, and not by a wrong one" {
+// Raises the first flock by hand, from its next hatching until all five have reached the palace.
+fn present_a_flock(edit world: World, fares: [Fare]) {
+  world.change_menu(:closed)
+  while world.griffins[0].lived >= 0 { world.run(0.25) }
+  world.run(-world.griffins[0].lived)
+  _ = raise(edit world, fares)
+  world.run(6)
+}
+
+test "each of the Queen's eight wishes is granted by the right menu, and not by a wrong one" {
   set_time_limit(2m)
   var world = World(:closed)
   menus: List<(Menu, Menu)> = [(:closed, :pure), (:pure, :stew), (:pure, :pilaf), (:pure, :pilaf)]
-  for granted, (wrong, right) in menus {
+
+  // The second of each pair does as the commission's hint says.
+  commissions: List<([Fare; 4], [Fare; 4])> = [
+    ([both, both, venison, venison], [venison, venison, both, both]),
+    ([venison, venison, both, both], [venison, venison, millet, millet]),
+    ([venison, millet, venison, millet], [millet, venison, millet, venison]),
+    ([venison, both, both, both], [venison, both, millet, both]),
+  ]
+
+  for round, (wrong, right) in menus {
+    granted = round * 2
     world.change_menu(wrong)
     world.run(160)
     expect world.court.granted == granted
@@ -135,7 +155,16 @@ test "each of the Queen's wishes is granted by the right menu, and not by a wron
     }
 
     expect world.court.granted == granted + 1
+
+    present_a_flock(edit world, commissions[round].0)
+    expect world.court.granted == granted + 1 and world.court.pleasing == 0
+
+    present_a_flock(edit world, commissions[round].1)
+    expect world.court.granted == granted + 2
+    expect world.bursts.any(burst => burst.kind == :firework)
   }
+
+  expect world.court.granted == 8 and world.court.wish() == :noble
 }
 
 test "hatching throws up eggshell, a bite throws up its own crumbs, and both settle" {

@@ -2,6 +2,7 @@ header { display: flex; align-items: center; margin-bottom: -6px; }
 h2 { flex: 1; }
 canvas { width: 100%; height: clamp(110px, 100dvh - 650px, 230px); border-radius: 8px; }
 #bands { line-height: 1.35; font-variant-numeric: tabular-nums; }
+.prospect { color: var(--seed); }
 .diet { display: grid; grid-template-columns: minmax(0, 170px) minmax(86px, 1fr); gap: 10px; }
 dl { display: grid; align-content: space-between; margin: 0; line-height: 1.3; font-variant-numeric: tabular-nums; }
 dt { font-weight: 600; color: var(--ivory); }

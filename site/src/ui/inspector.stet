@@ -2,6 +2,7 @@
 import browser
 import icons { Icon }
 import ../garden/griffin { Doing }
+import ../garden/wish { Prospect }
 import ../rules/diet { Diet }
 import ../rules/food { Food }
 import ../rules/growth
@@ -17,6 +18,7 @@ pub view Inspector() {
   live history = game.world.griffins[game.watched].history
   live worn = game.world.griffins[game.watched].bands
   live seconds_left = game.world.griffins[game.watched].seconds_left_in_stage()
+  live prospect = game.world.court.wish().prospect_of(@worn)
   live activity = describe_doing(game.world.griffins[game.watched].doing, @diet)
 
   <section id="inspector">
@@ -44,6 +46,7 @@ pub view Inspector() {
       if @seconds_left is some(seconds) {
         <div class="muted">"{seconds.with_noun("second", "seconds")} left in this stage."</div>
       }
+      if @prospect is some(prospect) { <div class="prospect">{describe_prospect(prospect)}</div> }
     </div>
     <div class="diet">
       <Chart diet={@diet} history={@history}/>
@@ -79,6 +82,14 @@ fn describe_stage(diet: Diet) -> Text {
   if diet.age == 0 { return "An egg needs nothing." }
   stage = growth.stage_at(diet.age)
   "A {stage.name} needs {stage.seed} seed to {stage.meat} meat."
+}
+
+fn describe_prospect(prospect: Prospect) -> Text {
+  match prospect {
+    :needs(band) => "For the commission, it needs {band.name} next."
+    :suits => "It suits the commission."
+    :cannot_suit => "It can no longer suit the commission."
+  }
 }
 
 fn describe_doing(doing: Doing, diet: Diet) -> Text {

@@ -9,3 +9,9 @@ test "at each age, the panel promises a spurt only if another is to come" {
     expect said.contains("spurt") == (banquet.diets[0].age > age)
   }
 }
+
+test describe_prospect {
+  :needs(:red) => "For the commission, it needs red next."
+  :suits       => "It suits the commission."
+  :cannot_suit => "It can no longer suit the commission."
+}
