@@ -3,10 +3,11 @@ import ../rules/band { Band }
 import ../rules/diet { Diet }
 import ../rules/food { Food }
 import ../rules/growth { full_grown }
+import ./layout { Lawn }
 
 const plump_excess = 30
 
-pub data Adult { bands: List<Band>, eaten: Food } where bands.size == 4
+pub data Adult { name: Text, flock: Lawn, bands: List<Band>, eaten: Food } where bands.size == 4
 
 pub fn Adult.diet(self) -> Diet { Diet { age: full_grown, eaten: @eaten } }
 

@@ -1,12 +1,26 @@
-// How far the player has got with the Queen's wishes.
+// The Queen's book, and how far the player has got with her wishes.
 import ./adult { Adult }
 import ./wish { Wish, is_wanted }
 
 pub const griffins_per_wish = 5
+const entries_kept = 60
 
-// `pleasing` counts the griffins that have suited her present wish.
-pub type Court { pub readonly granted: Size = 0, pub readonly pleasing: Size = 0 }
+pub data Entry { number: Size, adult: Adult, counted_toward: Wish? }
+
+// `pleasing` counts the griffins that have suited her present wish, and `arrivals` all that have
+// reached the palace.
+pub type Court {
+  pub readonly granted: Size = 0,
+  pub readonly pleasing: Size = 0,
+  pub readonly arrivals: Size = 0,
+  pub readonly book: List<Entry> = [],
+}
   claim @pleasing < griffins_per_wish
+  // She has never counted more griffins than have come.
+  claim @granted * 5 + @pleasing <= @arrivals
+  // The book has the last 60, newest first, with no number skipped or given twice.
+  claim @book.size == min(@arrivals, 60)
+  claim every place, entry in @book { entry.number == @arrivals - place }
 
 pub fn Court.new() -> Court { Court {} }
 
@@ -22,17 +36,34 @@ pub fn Court.wish(self) -> Wish {
 
 pub spec fn Court.pleased_in_all(self) -> Int { @granted * 5 + @pleasing }
 
-// Presents a grown griffin, and returns whether that granted the wish.
+// Presents a grown griffin and enters it in the book. Returns whether that granted the wish.
 pub fn Court.receive(edit self, adult: Adult) -> Bool {
   spec count = old @pleasing + (if is_wanted(adult, old @wish()) { 1 } else { 0 })
 
   claim result == (count == 5)
   claim if result { @granted == old @granted + 1 and @pleasing == 0 }
   claim if not result { @granted == old @granted and @pleasing == count }
+  claim @has_entered(adult, old self)
 
-  if @wish().is_suited_by(adult) { @pleasing += 1 }
+  counted_toward = if @wish().is_suited_by(adult) { some(@wish()) } else { none }
+  @arrivals += 1
+  @book.insert(0, Entry { number: @arrivals, adult, counted_toward })
+  @book.truncate(entries_kept)
+
+  if counted_toward is not none { @pleasing += 1 }
   if @pleasing < griffins_per_wish { return false }
 
   (@granted, @pleasing) = (@granted + 1, 0)
   true
+}
+
+// The book has one new entry, which names the wish that stood if that counted it. The older ones
+// are as they were.
+pub spec fn Court.has_entered(self, adult: Adult, before: Court) -> Bool {
+  is_counted = is_wanted(adult, before.wish())
+  @arrivals == before.arrivals + 1
+    and @book[0].adult == adult
+    and @book[0].counted_toward == (if is_counted { some(before.wish()) } else { none })
+    and @pleased_in_all() == before.pleased_in_all() + (if is_counted { 1 } else { 0 })
+    and every place in 1..@book.size { @book[place] == before.book[place - 1] }
 }

@@ -1,7 +1,18 @@
 import ../rules/food { Food }
 
-const noble = Adult { bands: [:blue, :blue, :blue, :blue], eaten: Food { seed: 216, meat: 216 } }
-const starved = Adult { bands: [:grey, :grey, :grey, :grey], eaten: Food {} }
+const noble = Adult {
+  name: "Fig",
+  flock: 3,
+  bands: [:blue, :blue, :blue, :blue],
+  eaten: Food { seed: 216, meat: 216 },
+}
+
+const starved = Adult {
+  name: "Poppy",
+  flock: 3,
+  bands: [:grey, :grey, :grey, :grey],
+  eaten: Food {},
+}
 
 test "the fifth griffin that suits her grants the wish, whatever came between" {
   var court = Court()
@@ -12,4 +23,22 @@ test "the fifth griffin that suits her grants the wish, whatever came between" {
 
   expect court.receive(noble)
   expect court.wish() == :red_red_blue_blue and court.pleasing == 0
+}
+
+test "each entry names the wish that it counted toward, and so does the one that granted it" {
+  var court = Court()
+  for adult in [noble, starved, noble, noble, noble, noble, noble] { _ = court.receive(adult) }
+  expect court.book.map(entry => (entry.number, entry.counted_toward))
+    == [(7, none), (6, :noble), (5, :noble), (4, :noble), (3, :noble), (2, none), (1, :noble)]
+  expect court.book[5].adult == starved
+}
+
+test "the book keeps the last 60 griffins" {
+  var court = Court()
+  for _ in 0..60 { _ = court.receive(starved) }
+  expect court.book.map(entry => entry.number) == List.filled_by(60, place => 60 - place)
+
+  _ = court.receive(noble)
+  expect court.book.map(entry => entry.number) == List.filled_by(60, place => 61 - place)
+  expect court.book[0].adult == noble
 }

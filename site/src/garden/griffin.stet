@@ -9,6 +9,7 @@ import ../rules/diet { Diet }
 import ../rules/dish { Dish, Spot }
 import ../rules/food { Food }
 import ../rules/growth { Age, full_grown, spurts_per_stage }
+import ./adult { Adult }
 import ./flight { Flight }
 import ./layout { lawn_count }
 import ./names
@@ -53,6 +54,13 @@ fn bearing_of(seat: Seat) -> F32 {
 
 pub fn Griffin.name(self) -> Text { names.numbered(@generation * seat_count + @seat) }
 
+pub fn Griffin.as_adult(self, eaten: Food) -> Adult {
+  proved require @bands.size == 4
+  claim result.bands == @bands and result.eaten == eaten
+
+  Adult { name: @name(), flock: @seat / flock_size, bands: @bands, eaten }
+}
+
 pub fn Griffin.is_gone(self) -> Bool {
   @doing is :leaving and @lived >= youth_seconds + farewell_seconds
 }
@@ -85,7 +93,7 @@ pub fn Griffin.step(edit self, edit banquet: Banquet, seconds: F32) {
   claim @is_banded_for(banquet.diets[@seat].age)
   claim @lived < 0 or follows_the_rule(@doing, banquet.diets[@seat], eye, banquet.dishes)
   claim explains(@doing, old banquet.diets[@seat].eaten, banquet.diets[@seat].eaten)
-  claim @seat == old @seat
+  claim @seat == old @seat and @generation == old @generation
   claim every other in 0..seat_count {
     other == @seat or banquet.diets[other] == (old banquet.diets)[other]
   }

@@ -52,15 +52,14 @@ pub spec fn is_wanted(adult: Adult, wish: Wish) -> Bool {
 }
 
 // A player can't win by starving the flocks, and a griffin that's on target is only ever noble.
-claim every wish: Wish {
-  not wish.is_suited_by(Adult { bands: [:grey, :grey, :grey, :grey], eaten: Food {} })
-}
+pub proof fn judges_fairly(adult: Adult, wish: Wish) {
+  claim if adult.eaten == Food {} and adult.bands[3] == band.earned_by(adult.diet()) {
+    not wish.is_suited_by(adult)
+  }
 
-claim every wish: Wish {
-  wish.is_suited_by(Adult {
-    bands: [:blue, :blue, :blue, :blue],
-    eaten: Food { seed: 216, meat: 216 },
-  }) == (wish == :noble)
+  claim if adult.eaten == Food { seed: 216, meat: 216 } and adult.bands.all(worn => worn == :blue) {
+    wish.is_suited_by(adult) == (wish == :noble)
+  }
 }
 
 pub type Prospect = needs(Band) | suits | cannot_suit

@@ -4,7 +4,12 @@ fn wishes_for(
   meat: Size,
   bands: List<Band> = [:blue, :blue, :blue, :blue],
 ) -> List<Wish> {
-  Wish.all.filter(wish => wish.is_suited_by(Adult { bands, eaten: Food { seed, meat } }))
+  Wish.all.filter(wish => wish.is_suited_by(Adult {
+    name: "Fig",
+    flock: 3,
+    bands,
+    eaten: Food { seed, meat },
+  }))
 }
 
 test wishes_for {

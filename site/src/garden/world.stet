@@ -4,7 +4,6 @@ import ../rules/banquet { Banquet, Seat, seat_count }
 import ../rules/diet { Diet }
 import ../rules/dish { Dish }
 import ../rules/food { Mixture }
-import ./adult { Adult }
 import ./bursts { Burst }
 import ./court { Court }
 import ./grass
@@ -12,7 +11,6 @@ import ./griffin { Griffin, egg_seconds, flock_size }
 import ./kitchen { Kitchen, Menu }
 import ./layout
 import ./ribbons { Ribbons }
-import ./wish
 
 // The flocks hatch in turn, so there's always one at each stage of life.
 const seconds_between_flocks: F32 = 39
@@ -62,7 +60,13 @@ pub fn World.under_way() -> World {
 
 const longest_step: F32 = 0.05
 
+// A seat's generation rises by one whenever its griffin leaves the garden.
+spec fn World.departures(self) -> Int { @griffins.sum(griffin => griffin.generation) }
+
 pub fn World.run(edit self, seconds: F32) {
+  // As many griffins are entered in the book as have left the garden.
+  claim @court.arrivals - old @court.arrivals == @departures() - old @departures()
+
   steps = (seconds / longest_step).ceil().to_int_clamped()
   for _ in 0..steps { @step(seconds / F32(steps)) }
   @ribbons.drop_faded(@time)
@@ -73,6 +77,8 @@ pub fn World.run(edit self, seconds: F32) {
 pub fn World.age_of_dish(self, id: Int) -> F32 { @dish_ages.get(id) else 0 }
 
 fn World.step(edit self, seconds: F32) {
+  claim @court.arrivals - old @court.arrivals == @departures() - old @departures()
+
   @time += seconds
   @kitchen.step(edit @banquet, seconds)
   for seat in 0..seat_count {
@@ -86,15 +92,15 @@ fn World.step(edit self, seconds: F32) {
 
 fn World.replace_with_egg(edit self, seat: Seat) {
   proved require @griffins[seat].doing is :leaving
-  spec leaver = Adult { bands: old @griffins[seat].bands, eaten: old @banquet.diets[seat].eaten }
+  spec leaver = (old @griffins[seat]).as_adult(old @banquet.diets[seat].eaten)
 
   // The Queen judges the griffin that left, and not the egg that follows it.
-  claim (@court != old @court) == wish.is_wanted(leaver, old @court.wish())
-  claim @court == old @court or @court.pleased_in_all() == old @court.pleased_in_all() + 1
+  claim @court.has_entered(leaver, old @court)
+  claim @departures() == old @departures() + 1
   claim identical(@banquet.dishes, old @banquet.dishes)
   claim @banquet.diets[seat] == Diet {} and @griffins[seat].doing == :in_egg
 
-  adult = Adult { bands: @griffins[seat].bands, eaten: @banquet.diets[seat].eaten }
+  adult = @griffins[seat].as_adult(@banquet.diets[seat].eaten)
   if @court.receive(adult) { @light_fireworks() }
   @banquet.release(seat)
   @griffins[seat] = Griffin(seat, egg_seconds, generation: @griffins[seat].generation + 1)

@@ -1,4 +1,5 @@
 import shading { vec2 }
+import ../rules/band { Band }
 import ../rules/diet { Diet }
 import ../rules/food { Food }
 import ./raising { Fare, both, millet, raise, venison }
@@ -64,7 +65,14 @@ test "a griffin that's never fed still has a spurt every twelve seconds, and ple
   }
 
   world.run(8)
-  expect world.griffins[0].generation == 1 and world.court == Court()
+  expect world.griffins[0].generation == 1
+    and world.court.granted == 0
+    and world.court.pleasing == 0
+  expect world.court.book.size == 5
+  for entry in world.court.book {
+    expect entry.adult.bands == [:grey, :grey, :grey, :grey] and entry.counted_toward is none
+    expect entry.adult.diet().build() == :stunted
+  }
 }
 
 test "over an hour, no two griffins share a name, and each one's chart has its own bites" {
@@ -165,6 +173,57 @@ test "each of the Queen's eight wishes is granted by the right menu, and not by 
   }
 
   expect world.court.granted == 8 and world.court.wish() == :noble
+}
+
+test "a first visit's book is empty, and has the oldest flock twenty seconds later" {
+  var world = World.under_way()
+  expect world.court == Court()
+
+  world.run(20)
+  expect world.court.book.map(entry => "{entry.number} {entry.adult.name}")
+    == ["5 Quince", "4 Rufus", "3 Marigold", "2 Pippin", "1 Saffron"]
+  for entry in world.court.book {
+    expect entry.adult.bands == [:blue, :blue, :blue, :blue] and entry.counted_toward == :noble
+    expect entry.adult.diet().build() == :noble
+  }
+}
+
+test "a flock that has meat and then both foods grants the first commission as its fifth arrives" {
+  var world = World.under_way()
+  world.run(17)
+  world.change_menu(:closed)
+  world.run(-world.griffins[0].lived)
+  expect raise(edit world, [venison, venison, both, both])
+    .all(eaten => eaten == "0/78, 0/150, 150/168, 216/216")
+
+  while world.court.pleasing < 4 and world.time < 200.0 { world.run(0.05) }
+  expect world.court.granted == 1 and world.bursts.all(burst => burst.kind != :firework)
+
+  world.run(0.25)
+  expect world.court.granted == 2 and world.bursts.any(burst => burst.kind == :firework)
+  expect world.court.wish() == :haunched
+  for entry in world.court.book[..5] {
+    expect entry.adult.bands == [:red, :red, :blue, :blue]
+    expect entry.counted_toward == :red_red_blue_blue
+  }
+}
+
+// The watcher notes each griffin as it sets off, and knows nothing of the book.
+test "every griffin that sets off is entered once, in turn, as it was" (menu: Menu, seed: u8) {
+  set_time_limit(2m)
+  var world = World(menu, seed), seen = Set<(Seat, Int)>(), left = List<(Text, List<Band>, Food)>()
+  for _ in 0..1340 {
+    world.run(0.5)
+    for seat, griffin in world.griffins {
+      if griffin.doing != :leaving or seen.has((seat, griffin.generation)) { continue }
+      seen.add((seat, griffin.generation))
+      left.push((griffin.name(), griffin.bands, world.banquet.diets[seat].eaten))
+    }
+  }
+
+  expect world.court.arrivals == 70 and left.size == 70
+  expect world.court.book.map(entry => (entry.adult.name, entry.adult.bands, entry.adult.eaten))
+    == left[10..].reversed()
 }
 
 test "hatching throws up eggshell, a bite throws up its own crumbs, and both settle" {
