@@ -48,9 +48,11 @@ h2 { font-size: 17px; }
 b.seed { color: var(--seed); }
 b.meat { color: var(--meat-text); }
 dialog { width: 38rem; background: var(--night); border: 1px solid var(--trim); }
+dialog:has(.entries) { width: 54rem; }
 dialog h2 { margin-bottom: 1rem; color: var(--seed); }
-dialog * { --background: var(--night); --card: var(--night); --popover: var(--night); }
+dialog, dialog * { --background: var(--night); --card: var(--night); --popover: var(--night); }
 .toasts { --toasts-inset: auto auto 8.5rem 0.5rem; }
+:root:has(.entries) .toasts { --toasts-inset: 0.5rem 0.5rem auto auto; }
 
 @media (max-width: 760px) {
   main { grid-template: "garden" 60dvh "tray" auto "side" 1fr / minmax(0, 1fr); height: auto; min-height: 100dvh; }

@@ -17,6 +17,17 @@ pub fn open_garden(is_paused: Bool = false) -> BrowserTab {
   tab
 }
 
+// Time passes in this one too, but nothing is drawn, which is far quicker.
+pub fn open_undrawn_garden() -> BrowserTab {
+  tab = open_blank_tab()
+  tab.add_gpu()
+  tab.set_gpu_drawing(false)
+  tab.set_frame_rate(4)
+  tab.resize(1000, 620)
+  tab.visit("/")
+  tab
+}
+
 // Drawing in software is slow, so it's off until a test is about to look.
 pub fn redraw(tab: BrowserTab) {
   tab.set_gpu_drawing(true)

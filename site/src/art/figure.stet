@@ -3,6 +3,7 @@ import math { pi }
 import shading {
   Quad, Rgb, Rgba, Vec2, abs, mix, saturate, sin, smoothstep, srgb, transparent, vec2,
 }
+import ../garden/adult { Adult }
 import ../garden/griffin { chew_seconds, flock_size }
 import ../garden/world { World }
 import ../rules/band { Band }
@@ -83,6 +84,24 @@ pub fn Figure.in_seat(world: World, seat: Seat) -> Figure {
     lift: flight.lift,
     peck: saturate(sin(griffin.chewing / chew_seconds * pi)),
     doze: griffin.drowsiness,
+  }
+}
+
+// One that has left stands still for its portrait.
+pub fn Figure.of_adult(adult: Adult) -> Figure {
+  Figure {
+    body: Body.of(adult.diet()),
+    bands: band_colors(adult.bands),
+    feet: Vec2.zero(),
+    shadow: Vec2.zero(),
+    scale: life_size,
+    facing: 1,
+    flock: F32(adult.flock),
+    lived: 0,
+    flap: 0,
+    lift: 0,
+    peck: 0,
+    doze: 0,
   }
 }
 

@@ -3,7 +3,7 @@ import ./adult { Adult }
 import ./wish { Wish, is_wanted }
 
 pub const griffins_per_wish = 5
-const entries_kept = 60
+pub const entries_kept = 60
 
 pub data Entry { number: Size, adult: Adult, counted_toward: Wish? }
 

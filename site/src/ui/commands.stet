@@ -3,10 +3,11 @@ import icons { Icon }
 import widgets/dialog
 import widgets/shortcuts { Command }
 import ./accounts { Accounts }
+import ./book { Book }
 import ./game
 import ./help { Help }
 
-type Action = more_seed | more_meat | serve | next_griffin | pause | hurry | accounts | help
+type Action = more_seed | more_meat | serve | next_griffin | pause | hurry | book | accounts | help
 
 const commands: List<Command<Action>> = [
   Command { id: :more_seed, label: "Pick a dish with more seed", keys: "a" },
@@ -15,11 +16,13 @@ const commands: List<Command<Action>> = [
   Command { id: :next_griffin, label: "Watch the next griffin", keys: "n" },
   Command { id: :pause, label: "Pause", keys: "p" },
   Command { id: :hurry, label: "Hurry", keys: "h" },
+  Command { id: :book, label: "The Queen's book", keys: "b" },
   Command { id: :accounts, label: "Accounts", keys: "c" },
   Command { id: :help, label: "How to play", keys: "?" },
 ]
 
 var listener = shortcuts.Listener()
+var shows_book = false
 var shows_accounts = false
 var shows_help = false
 
@@ -37,6 +40,7 @@ fn perform(chosen: Action) {
     :next_griffin => game.watch_next(1)
     :pause => game.toggle_pace(:paused)
     :hurry => game.toggle_pace(:hurried)
+    :book => @shows_book = true
     :accounts => @shows_accounts = true
     :help => @shows_help = true
   }
@@ -50,9 +54,15 @@ pub view Toolbar() {
     <Tool label="Hurry" aria-pressed={game.pace == :hurried} on.click={perform(:hurry)}>
       <Icon name={icons.fast_forward}/>
     </Tool>
+    <Tool label="The Queen's book" on.click={perform(:book)}><Icon name={icons.book_open}/></Tool>
     <Tool label="Accounts" on.click={perform(:accounts)}><Icon name={icons.scale}/></Tool>
-    <Tool label="How to play" on.click={perform(:help)}><Icon name={icons.book_open}/></Tool>
+    <Tool label="How to play" on.click={perform(:help)}>
+      <Icon name={icons.circle_question_mark}/>
+    </Tool>
   </footer>
+  if @shows_book {
+    <Leaflet title="The Queen's book" on.close={@shows_book = false}><Book/></Leaflet>
+  }
   if @shows_accounts {
     <Leaflet title="Accounts" on.close={@shows_accounts = false}><Accounts/></Leaflet>
   }

@@ -14,7 +14,7 @@ import ./inspector
 import ./pointer
 
 var screen: HTMLCanvasElement? = none
-var has_gpu: Bool? = none
+pub var has_gpu: Bool? = none
 
 // A browser may take its GPU away, as after a long sleep, and then have none for a while.
 task find_gpu {
