@@ -18,12 +18,13 @@ pub fn open_garden(is_paused: Bool = false) -> BrowserTab {
 }
 
 // Time passes in this one too, but nothing is drawn, which is far quicker.
-pub fn open_undrawn_garden() -> BrowserTab {
+pub fn open_undrawn_garden(saved: Str? = none) -> BrowserTab {
   tab = open_blank_tab()
   tab.add_gpu()
   tab.set_gpu_drawing(false)
   tab.set_frame_rate(4)
   tab.resize(1000, 620)
+  if saved is not none { tab.store(:local, "court", saved) }
   tab.visit("/")
   tab
 }

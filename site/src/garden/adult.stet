@@ -1,4 +1,5 @@
 // A griffin as it reaches the palace.
+import json { Json }
 import ../rules/band { Band }
 import ../rules/diet { Diet }
 import ../rules/food { Food }
@@ -7,7 +8,14 @@ import ./layout { Lawn }
 
 const plump_excess = 30
 
-pub data Adult { name: Text, flock: Lawn, bands: List<Band>, eaten: Food } where bands.size == 4
+// Any more would leave it further from its target than fasting does, which the rules never allow.
+// So a saved book that says otherwise is nonsense.
+const most_eaten = 521
+
+pub data Adult { name: Text, flock: Lawn, bands: List<Band>, eaten: Food }
+  where bands.size == 4 and eaten.seed <= most_eaten and eaten.meat <= most_eaten
+
+pub Adult is Json
 
 pub fn Adult.diet(self) -> Diet { Diet { age: full_grown, eaten: @eaten } }
 

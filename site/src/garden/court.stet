@@ -1,4 +1,5 @@
 // The Queen's book, and how far the player has got with her wishes.
+import json { Json }
 import ./adult { Adult }
 import ./wish { Wish, is_wanted }
 
@@ -6,6 +7,7 @@ pub const griffins_per_wish = 5
 pub const entries_kept = 60
 
 pub data Entry { number: Size, adult: Adult, counted_toward: Wish? }
+pub Entry is Json
 
 // `pleasing` counts the griffins that have suited her present wish, and `arrivals` all that have
 // reached the palace.
@@ -21,6 +23,8 @@ pub type Court {
   // The book has the last 60, newest first, with no number skipped or given twice.
   claim @book.size == min(@arrivals, 60)
   claim every place, entry in @book { entry.number == @arrivals - place }
+
+pub Court is Json
 
 pub fn Court.new() -> Court { Court {} }
 

@@ -1,4 +1,5 @@
 // What the Queen may ask for, and which griffins suit her.
+import json { Json }
 import ../rules/band { Band }
 import ../rules/food { Food }
 import ./adult { Adult }
@@ -14,6 +15,8 @@ pub table Wish       | wording: Str                        | hint: Str {
   plump              | "five plump griffins"               | "Which one dish makes them overeat most?"
   red_blue_gold_blue | "five banded red, blue, gold, blue" | "Meat, then both foods, then seed, then both."
 }
+
+pub Wish is Json
 
 table commissioned_by(wish: Wish) -> [Band; 4]? {
   :red_red_blue_blue  => [:red, :red, :blue, :blue]

@@ -131,6 +131,13 @@ fn World.light_fireworks(edit self) {
 
 // ## What the player can do
 
+// Takes up a book and a wish from elsewhere, or fresh ones, and leaves the garden alone.
+pub fn World.replace_court(edit self, take court: Court) {
+  claim identical(self, World { ..old self, court })
+
+  @court = court
+}
+
 pub fn World.serve(edit self, mixture: Mixture, at: Vec2) {
   spec before = old @banquet.dishes
   spec served = Dish { id: old @banquet.next_id, mixture, at: layout.spot_for_dish(at) }

@@ -1,10 +1,12 @@
 // The band that a griffin earns as a stage of its life ends.
+import json { Json }
 import ./diet { Diet }
 import ./growth
 
 const leeway = 12
 
 pub type Band = blue | grey | gold | red
+pub Band is Json
 
 pub fn earned_by(diet: Diet) -> Band {
   spec seed_ahead = diet.eaten.seed - growth.target_at(diet.age).seed

@@ -1,8 +1,10 @@
 // Seed and meat, which are counted in whole units, and the mixtures that they're served in.
+import json { Json }
 
 pub const bite_units = 6
 
 pub data Food { seed: Size = 0, meat: Size = 0 }
+pub Food is Json
 
 pub fn Food.plus(self, other: Food) -> Food {
   claim result.seed == @seed + other.seed and result.meat == @meat + other.meat

@@ -87,6 +87,11 @@ pub view Book() {
   } else {
     <p class="empty">"No griffin has reached the palace yet."</p>
   }
+  if game.is_unsaved {
+    <p class="warning">
+      "This browser wouldn't save the book, so a reload will lose the latest changes."
+    </p>
+  }
 }
 
 view Portrait(adult: Adult) {

@@ -1,5 +1,8 @@
-import test_tabs { BrowserTab, css, wait }
+import json
+import test_tabs { BrowserTab, css, open_tab, wait }
+import ../garden/court { Court }
 import ../looking { open_undrawn_garden }
+import ../rules/food { Food }
 
 with test_tabs
 
@@ -22,4 +25,156 @@ test "the book is empty at first, and lists the oldest flock as it arrives" {
 
   tab.click("2. Pippin")
   expect tab.texts(css("figcaption")) == ["2. Pippin"]
+}
+
+const noble = Adult {
+  name: "Fig",
+  flock: 3,
+  bands: [:blue, :blue, :blue, :blue],
+  eaten: Food { seed: 210, meat: 216 },
+}
+
+const stout = Adult {
+  name: "Tansy",
+  flock: 1,
+  bands: [:blue, :blue, :red, :red],
+  eaten: Food { seed: 130, meat: 260 },
+}
+
+const starved = Adult {
+  name: "Clove",
+  flock: 1,
+  bands: [:grey, :grey, :grey, :grey],
+  eaten: Food {},
+}
+
+const commissioned = Adult { ..noble, name: "Poppy", bands: [:red, :red, :blue, :blue] }
+
+fn saved_after(adults: [Adult]) -> Text {
+  var court = Court()
+  for adult in adults { _ = court.receive(adult) }
+  json.encode(court)
+}
+
+// One wish is granted, three griffins count toward the commission, and there are 18 entries.
+fn eighteen() -> Text {
+  saved_after(
+    List.filled(5, noble) + List.filled(9, starved) + List.filled(3, commissioned) + [stout]
+  )
+}
+
+// What the Queen wants, how many have pleased her, and how many wishes are granted.
+fn standing_in(tab: BrowserTab) -> Text {
+  "{tab.texts(css("#wishes b"))[0]}: {tab.value(css("#wishes progress"))}, {tab.texts(css("#wishes span"))[0]}"
+}
+
+const first_wish = "five noble griffins: 0, 0 granted"
+
+fn read_book(tab: BrowserTab) -> List<Text> {
+  tab.click("The Queen's book")
+  entries = entries_in(tab)
+  tab.click("Back to the garden")
+  entries
+}
+
+fn numbers_in_book(tab: BrowserTab) -> List<Int> {
+  read_book(tab).filter_map(entry => entry.cut('.').0.to_int())
+}
+
+fn counting_down(from: Int, to: Int) -> List<Int> { List.filled_by(from - to + 1, k => from - k) }
+
+test "a reload keeps the book and the Queen's progress, and doesn't congratulate anyone" {
+  set_time_limit(5m)
+  tab = open_undrawn_garden(eighteen())
+  wait(1s)
+  expect standing_in(tab) == "five banded red, red, blue, blue: 3, 1 granted"
+  expect tab.count(css(".toast")) == 0
+
+  entries = read_book(tab)
+  expect [entries[0], entries[1], entries[4], entries[17]] == [
+    "18. Tansy | blue, blue, red, red | All haunches | Yes | 130 | 260 | no wish",
+    "17. Poppy | red, red, blue, blue | Noble | No | 210 | 216 | five banded red, red, blue, blue",
+    "14. Clove | grey, grey, grey, grey | Stunted | No | 0 | 0 | no wish",
+    "1. Fig | blue, blue, blue, blue | Noble | No | 210 | 216 | five noble griffins",
+  ]
+
+  wait(19s)
+  played = read_book(tab)
+  expect played[5..] == entries
+  expect played[4] == "19. Saffron | blue, blue, blue, blue | Noble | No | 216 | 216 | no wish"
+
+  // The garden starts afresh, so Sorrel is a cub again.
+  expect tab.is_visible("A fledgling needs 30 seed to 6 meat.")
+  tab.reload()
+  expect read_book(tab) == played and tab.is_visible("A cub needs 12 seed to 24 meat.")
+  expect standing_in(tab) == "five banded red, red, blue, blue: 3, 1 granted"
+}
+
+test "once 61 griffins have arrived, the book lists numbers 61 down to 2" {
+  tab = open_tab("/")
+  tab.store(:local, "court", saved_after(List.filled(61, starved)))
+  tab.reload()
+  expect numbers_in_book(tab) == counting_down(61, 2)
+}
+
+test "with nonsense in what's saved, the page opens as on a first visit" {
+  set_time_limit(5m)
+  tab = open_tab("/")
+  good = eighteen()
+  nonsense = [
+    "",
+    "pie",
+    "null",
+    "[1, 2]",
+    `{"granted": 3}`,
+    good[..good.size - 9],
+    good.replace(`"pleasing":3`, `"pleasing":5`),
+    good.replace(`"granted":1`, `"granted":-1`),
+    good.replace(`"granted":1`, `"granted":9`),
+    good.replace(`"arrivals":18`, `"arrivals":19`),
+    good.replace(`"number":7`, `"number":8`),
+    good.replace(`"flock":3`, `"flock":4`),
+    good.replace(`"grey","grey"]`, `"grey"]`),
+    good.replace(`"grey"`, `"green"`),
+    good.replace(`"meat":260`, `"meat":9007199254740990`),
+  ]
+
+  for text in nonsense {
+    tab.store(:local, "court", text)
+    tab.reload()
+    expect standing_in(tab) == first_wish and read_book(tab) == []
+  }
+}
+
+test "play goes on if the browser refuses to save, and the book says so" {
+  set_time_limit(5m)
+  tab = open_undrawn_garden(saved_after([starved]))
+  tab.set_storage_full(true)
+  wait(20s)
+  tab.hide()
+  tab.show()
+  expect standing_in(tab) == "five banded red, red, blue, blue: 0, 1 granted"
+  tab.click("The Queen's book")
+  expect entries_in(tab).size == 6 and tab.has_text(css("dialog"), "wouldn't save")
+
+  // The next save that works has all of it.
+  tab.set_storage_full(false)
+  wait(40s)
+  expect not tab.has_text(css("dialog"), "wouldn't save")
+  tab.reload()
+  expect numbers_in_book(tab) == counting_down(11, 1)
+}
+
+// Their flocks arrive together, or by turns.
+test "two tabs share one book, and only the one that grants a wish celebrates it" {
+  set_time_limit(5m)
+  first = open_undrawn_garden()
+  wait(each(0ms, 625ms))
+  second = open_undrawn_garden()
+  wait(19s)
+  expect [first, second].count(tab => tab.count(css(".toast")) > 0) == 1
+  for tab in [first, second] {
+    expect numbers_in_book(tab) == counting_down(10, 1)
+    expect standing_in(tab) == "five banded red, red, blue, blue: 0, 1 granted"
+  }
 }

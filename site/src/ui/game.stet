@@ -1,5 +1,7 @@
 // The page's state. It's all on the CPU, so nothing is lost if the browser takes the GPU away.
 import shading { Vec2, direction }
+import storage
+import ../garden/court { Court }
 import ../garden/kitchen { Menu }
 import ../garden/world { World }
 import ../rules/banquet { Seat, seat_count }
@@ -15,9 +17,16 @@ pub table Pace | speed: F64 {
   hurried      | 4.0
 }
 
-pub var world = World.under_way()
+// The world has the court that's in play. It's saved as it changes, and follows other tabs' saves.
+live saved = storage.slot("court", Court(), shows_notice: false, on.outside_change: follow_saved())
+pub live is_unsaved = @saved.has_failed
+
+pub var world = opening_world(@saved.value)
 pub var mixture = Mixture.venison
 pub var watched: Seat = 10
+
+// How many wishes this garden has granted, since one that was granted elsewhere isn't celebrated.
+pub var celebrations = 0
 
 pub var pace: Pace = if Window.matches_media("(prefers-reduced-motion: reduce)") {
   :paused
@@ -25,10 +34,23 @@ pub var pace: Pace = if Window.matches_media("(prefers-reduced-motion: reduce)")
   :normal
 }
 
+// ## The Queen
+
+fn opening_world(court: Court) -> World {
+  var opening = World.under_way()
+  opening.replace_court(court)
+  opening
+}
+
+fn follow_saved() { @world.replace_court(@saved.value) }
+
 // ## Time
 
 pub fn advance(seconds: F64) {
+  (arrivals, granted) = (@world.court.arrivals, @world.court.granted)
   @world.run(F32(seconds.clamp(0.0, longest_frame_seconds) * @pace.speed))
+  if @world.court.arrivals != arrivals { @saved.set(@world.court) }
+  if @world.court.granted != granted { @celebrations += 1 }
 }
 
 pub fn toggle_pace(choice: Pace) {

@@ -8,9 +8,9 @@ live standing = game.world.court
 live granted = @standing.granted
 
 task congratulate {
-  restart on @granted
+  restart on game.celebrations
 
-  if @granted > 0 {
+  if game.celebrations > 0 {
     toasts.show("The Queen is delighted. Now she wants {@standing.wish().wording}.", kind: :success)
   }
 }
