@@ -1,4 +1,5 @@
 // The page: the garden, the tray under it, and a panel beside them.
+import widgets/dialog
 import widgets/toasts
 import widgets/tooltips
 import ./ui/commands { Toolbar }
@@ -28,6 +29,7 @@ view Page() {
       <Orders/>
       <Inspector/>
     </aside>
+    <dialog.ConfirmDialog/>
     <toasts.ToastList/>
     <tooltips.Tooltips/>
   </main>

@@ -3,6 +3,7 @@ import browser
 import fields
 import graphics
 import extra/data_table { Query }
+import widgets/dialog
 import widgets/list_keys
 import ../art/figure { Figure }
 import ../art/spotlight
@@ -92,6 +93,23 @@ pub view Book() {
       "This browser wouldn't save the book, so a reload will lose the latest changes."
     </p>
   }
+}
+
+pub view StartAgain() {
+  <button on.click={ask_to_start_again()}>"Start again"</button>
+}
+
+action ask_to_start_again() {
+  skip if running
+
+  is_sure = await dialog.confirm(
+    "Start again?",
+    detail: "This empties the book, and the Queen goes back to her first wish. The garden stays as it is.",
+    accept: "Empty the book",
+    decline: "Keep it",
+    is_destructive: true,
+  )
+  if is_sure { game.start_again() }
 }
 
 view Portrait(adult: Adult) {

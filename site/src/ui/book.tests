@@ -1,7 +1,9 @@
 import json
-import test_tabs { BrowserTab, css, open_tab, wait }
+import shading { vec2 }
+import test_tabs { BrowserTab, css, open_tab, role, wait }
+import ../art/anatomy
 import ../garden/court { Court }
-import ../looking { open_undrawn_garden }
+import ../looking { Hue, hue_of, open_undrawn_garden, redraw }
 import ../rules/food { Food }
 
 with test_tabs
@@ -177,4 +179,124 @@ test "two tabs share one book, and only the one that grants a wish celebrates it
     expect numbers_in_book(tab) == counting_down(10, 1)
     expect standing_in(tab) == "five banded red, red, blue, blue: 0, 1 granted"
   }
+}
+
+test "starting again asks first, empties the book for good, and leaves the garden alone" {
+  set_time_limit(5m)
+  (tab, other) = (open_undrawn_garden(eighteen()), open_undrawn_garden())
+  wait(1s)
+  tab.click("Pause")
+  (entries, watched) = (read_book(tab), tab.texts(css("#inspector")))
+  tab.click("The Queen's book")
+  tab.click("Start again")
+  tab.click("Keep it")
+  tab.click("Start again")
+  tab.press("escape")
+  expect entries_in(tab) == entries and tab.stored(:local, "court") == eighteen()
+
+  tab.click("Start again")
+  tab.click("Empty the book")
+  expect tab.is_visible("No griffin has reached the palace yet.")
+  tab.click("Back to the garden")
+  expect standing_in(tab) == first_wish and tab.count(css(".toast")) == 0
+  expect tab.texts(css("#inspector"))
+    == [watched[0].replace(" It can no longer suit the commission.", "")]
+  expect tab.is_visible("Bands: blue")
+
+  wait(250ms)
+  expect standing_in(other) == first_wish and read_book(other) == []
+
+  tab.reload()
+  expect standing_in(tab) == first_wish and read_book(tab) == []
+}
+
+test "keys alone can open the book, choose an entry and start again" {
+  set_time_limit(5m)
+  tab = open_undrawn_garden(eighteen())
+  tab.press("b")
+  for (key, chosen) in [
+    ("down", "17. Poppy"), ("end", "1. Fig"), ("down", "1. Fig"), ("up", "2. Fig"),
+    ("home", "18. Tansy"),
+  ] {
+    tab.press(key)
+    expect tab.texts(css("figcaption")) == [chosen] and tab.is_focused(role(:button, chosen))
+  }
+
+  tab.press("tab")
+  expect tab.is_focused("Start again")
+  tab.press("enter")
+  expect tab.is_focused("Keep it")
+  for key in ["tab", "enter"] { tab.press(key) }
+  expect entries_in(tab) == []
+
+  tab.press("escape")
+  expect tab.count(css("dialog")) == 0
+}
+
+// The hue at the middle of each band in the book's portrait, where the sitter's feet are at the
+// origin.
+fn bands_in_portrait(tab: BrowserTab, adult: Adult) -> List<Hue> {
+  redraw(tab)
+  (box, sitter) = (tab.bounding_box(css("#likeness")), Figure.of_adult(adult))
+  anatomy.middles_of_bands(sitter).map(middle => {
+    at = middle * sitter.unit() / sitter.body.extent().pow(0.7)
+    offset = (at + vec2(0.5, 5)).to_f64() * (box.height / 12.5)
+    hue_of(tab.color_at(css("#likeness"), box.width / 2.0 + offset.x, box.height / 2.0 + offset.y))
+  })
+}
+
+test "the book fits a phone, where a tap on an entry shows its portrait" {
+  set_time_limit(5m)
+  motley = Adult { ..noble, bands: [:gold, :grey, :red, :blue] }
+  tab = open_undrawn_garden(saved_after(List.filled(58, noble) + [motley, stout]))
+  tab.set_frame_rate(10)
+  tab.resize(360, 640)
+  tab.tap("The Queen's book")
+  expect bands_in_portrait(tab, stout) == [:blue, :blue, :red, :red]
+
+  tab.tap(role(:button, "59. Fig"))
+  expect bands_in_portrait(tab, motley) == [:gold, :gray, :red, :blue]
+
+  wait(1s)
+  tab.tap(role(:button, "1. Fig"))
+  expect tab.texts(css("figcaption")) == ["1. Fig"]
+  expect not tab.overflows_horizontally(css("dialog"))
+    and not tab.overflows_horizontally(css(".entries"))
+  for part in [css("#likeness"), "Start again", "Back to the garden"] {
+    box = tab.bounding_box(part)
+    expect box.y >= 0.0 and box.y + box.height <= 640.0 and box.x + box.width <= 360.0
+  }
+}
+
+fn serve_near_watched(tab: BrowserTab, mixture: Str, count: Int) {
+  tab.click(mixture)
+  for _ in 0..count { tab.press("s") }
+}
+
+// Saffron's seat passes to Caraway, which hatches after 22 seconds. The garden is hurried, so each
+// wait is a quarter of its time.
+test "the panel follows a griffin that earns red and then blue, while a commission stands" {
+  set_time_limit(10m)
+  tab = open_undrawn_garden()
+  expect tab.texts(css(".prospect")) == []
+
+  tab.store(:local, "court", eighteen())
+  for _ in 0..10 { tab.press("n") }
+  tab.type("The kitchen's menu", "Nothing at all")
+  tab.press("h")
+  wait(5s)
+  serve_near_watched(tab, "Venison", 12)
+  wait(9s)
+  expect tab.texts(css("#inspector h2")) == ["Caraway"] and tab.is_visible("No bands yet.")
+  expect tab.is_visible("0 of 27") and tab.is_visible("78 of 81")
+
+  wait(1s)
+  expect tab.is_visible("A cub needs 12 seed to 24 meat.") and tab.is_visible("Bands: red")
+  expect tab.texts(css(".prospect")) == ["For the commission, it needs red next."]
+
+  serve_near_watched(tab, "Millet", 12)
+  wait(9s)
+  expect tab.is_visible("A fledgling needs 30 seed to 6 meat.")
+    and tab.is_visible("Bands: red, blue")
+  expect tab.texts(css(".prospect")) == ["It can no longer suit the commission."]
 }

@@ -3,7 +3,7 @@ import icons { Icon }
 import widgets/dialog
 import widgets/shortcuts { Command }
 import ./accounts { Accounts }
-import ./book { Book }
+import ./book { Book, StartAgain }
 import ./game
 import ./help { Help }
 
@@ -61,7 +61,10 @@ pub view Toolbar() {
     </Tool>
   </footer>
   if @shows_book {
-    <Leaflet title="The Queen's book" on.close={@shows_book = false}><Book/></Leaflet>
+    <Leaflet title="The Queen's book" on.close={@shows_book = false}>
+      <Book/>
+      view buttons() { <StartAgain/> }
+    </Leaflet>
   }
   if @shows_accounts {
     <Leaflet title="Accounts" on.close={@shows_accounts = false}><Accounts/></Leaflet>
@@ -74,11 +77,13 @@ pub view Toolbar() {
   }
 }
 
-view Leaflet(title: Str, children: view(), on.close) {
+view Leaflet(title: Str, children: view(), buttons: view(), on.close) {
   <dialog.Dialog aria-label={title} on.close={on.close()}>
     <h2>{title}</h2>
     children()
-    <footer><button class="primary" on.click={on.close()}>"Back to the garden"</button></footer>
+    <footer>
+      buttons()<button class="primary" on.click={on.close()}>"Back to the garden"</button>
+    </footer>
   </dialog.Dialog>
 }
 

@@ -44,6 +44,11 @@ fn opening_world(court: Court) -> World {
 
 fn follow_saved() { @world.replace_court(@saved.value) }
 
+pub fn start_again() {
+  @world.replace_court(Court())
+  @saved.set(Court())
+}
+
 // ## Time
 
 pub fn advance(seconds: F64) {
