@@ -26,8 +26,10 @@ main {
 .stage { grid-area: garden; position: relative; }
 .stage canvas { position: absolute; width: 100%; height: 100%; touch-action: none; cursor: pointer; }
 .stage canvas:focus-visible { outline-offset: -2px; }
-.stage canvas:not(:focus-visible) + .crosshair { display: none; }
+.stage canvas:not(:focus-visible) ~ :is(.crosshair, .with-crosshair) { display: none; }
 .crosshair { position: absolute; width: 16px; height: 16px; margin: -8px; border: 2px solid var(--ivory); border-radius: 50%; box-shadow: 0 0 0 2px var(--night); pointer-events: none; }
+.stage .anchor { position: absolute; width: 1px; height: 1px; pointer-events: none; }
+.dish-label { width: max-content; min-width: 0; padding: 3px 8px; border: 1px solid var(--trim); border-radius: 6px; color: var(--ivory); background: var(--night); font-size: 13px; line-height: 1.3; text-align: center; pointer-events: none; }
 .stage > p { position: absolute; inset: 40% 1rem auto; text-align: center; }
 
 aside {

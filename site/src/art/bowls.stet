@@ -29,9 +29,12 @@ pub fn Bowl.of(dish: Dish, age: F32) -> Bowl {
   }
 }
 
-pub fn Bowl.quad(self) -> Quad {
-  Quad.square(@at, if @age < 1 { 9 } else { 5 })
+// How far from its middle any part of it may be painted.
+pub fn Bowl.span(self) -> F32 {
+  if @age < 1 { 9 } else { 5 }
 }
+
+pub fn Bowl.quad(self) -> Quad { Quad.square(@at, @span()) }
 
 pub fn Bowl.color_at(self, place: Vec2, light: Light, pixel_size: F32) -> Rgba {
   at = place - @at

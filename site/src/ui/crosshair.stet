@@ -14,6 +14,8 @@ var held_dish: Int? = none
 // A zoom or a drag of the ground pushes it along, so that Enter never acts out of sight.
 live at = pointer.camera.nearest_in_view(@last_moved_to)
 
+pub live dish_aimed_at = touch.dish_at(game.world, @at)
+
 pub fn press(event: KeyEvent) {
   if event.ctrl or event.alt or event.meta { return }
   if not event.shift or (event.key == "Shift" and not is_dish_waiting()) { @held_dish = none }

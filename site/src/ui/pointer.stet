@@ -14,6 +14,26 @@ var pressed = Target.ground
 // The id of the dish that a drag would move.
 var held_dish: Int? = none
 
+// Where a mouse or a pen is over the canvas. A finger can't hover, so its dish is remembered.
+var hover: (F64, F64)? = none
+var touched_dish: Int? = none
+
+live hovered_dish = if @hover is some((x, y)) {
+  touch.dish_at(game.world, @camera.place_under(x, y))
+} else {
+  none
+}
+
+pub live dish_pointed_at = @held_dish else @hovered_dish else @touched_dish
+
+action linger_on(dish: Int?) {
+  restart if running
+
+  @touched_dish = dish
+  await sleep(3s)
+  @touched_dish = none
+}
+
 pub fn resize(canvas: Vec2) { @camera.resize(canvas) }
 pub fn bring_into_view(place: Vec2) { @camera.bring_into_view(place) }
 
@@ -31,15 +51,29 @@ pub fn press(event: PointerEvent) {
 }
 
 pub fn move(event: PointerEvent) {
+  @hover = if event.touch { none } else { (event.x, event.y) }
   motion = @pointers.move(event) else return
   if @held_dish is some(id) { game.move_dish(id, place_of(event)) } else { @camera.follow(motion) }
 }
 
 pub fn lift(event: PointerEvent) {
-  if @pointers.lift(event) { game.tap(@pressed, place_of(event)) }
+  is_tap = @pointers.lift(event)
+  if is_tap { game.tap(@pressed, place_of(event)) }
+
+  // A tap may have just served a dish.
+  if event.touch or event.pen {
+    linger_on(if is_tap { touch.dish_at(game.world, place_of(event)) } else { @held_dish })
+  }
+
+  @held_dish = none
 }
 
-pub fn cancel(event: PointerEvent) { @pointers.cancel(event) }
+pub fn cancel(event: PointerEvent) {
+  @pointers.cancel(event)
+  @held_dish = none
+}
+
+pub fn leave() { @hover = none }
 
 pub fn turn_wheel(event: PointerEvent) { @camera.follow(gestures.wheel(event, always_zooms: true)) }
 

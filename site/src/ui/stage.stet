@@ -11,6 +11,7 @@ import ./camera { most_zoom }
 import ./crosshair { Crosshair }
 import ./game
 import ./inspector
+import ./labels { Labels }
 import ./pointer
 
 var screen: HTMLCanvasElement? = none
@@ -63,10 +64,12 @@ pub view Stage() {
       on.pointermove={pointer.move(event)}
       on.pointerup={pointer.lift(event)}
       on.pointercancel={pointer.cancel(event)}
+      on.pointerleave={pointer.leave()}
       on.wheel.prevent={pointer.turn_wheel(event)}
       on.keydown={crosshair.press(event)}
     ></canvas>
     <Crosshair/>
+    <Labels/>
     <buttons.Buttons
       can_zoom_in={pointer.camera.zoom() < most_zoom}
       can_zoom_out={pointer.camera.zoom() > 1}

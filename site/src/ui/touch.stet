@@ -19,9 +19,11 @@ pub fn target_at(world: World, at: Vec2) -> Target {
 
 // This looks past any griffins, so that a dish can be dragged out from under them.
 pub fn dish_at(world: World, at: Vec2) -> Int? {
-  topmost = world.banquet.dishes.last_where(
-    dish => is_solid(Bowl.of(dish, settled_seconds).color_at(at, Light.at(0.0), fine_pixel))
-  )
+  topmost = world.banquet.dishes.last_where(dish => {
+    bowl = Bowl.of(dish, settled_seconds)
+    (at - bowl.at).length() < bowl.span() and is_solid(bowl.color_at(at, Light.at(0.0), fine_pixel))
+  })
+
   if topmost is some(dish) { dish.id } else { world.dish_near(at) }
 }
 
