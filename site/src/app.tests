@@ -91,32 +91,30 @@ fn is_in_the_open(stitch: Stitch, world: World) -> Bool {
     )
 }
 
-test "the ribbon to seed cake is nearly gold, and the ribbon to stew is a reddish orange" {
+test "the ribbon to seed cake has five times as much gold as red, and to stew half as much" {
   set_time_limit(20m)
-  expect 66 <= goldness_of_ribbon_to("Seed cake") <= 75
-  expect 35 <= goldness_of_ribbon_to("Stew") <= 47
+  expect 78 <= gold_in_ribbons_to("Seed cake") <= 88
+  expect 28 <= gold_in_ribbons_to("Stew") <= 38
 }
 
-// Lures Nutmeg's flock over the left-hand path, and gives the green of the brightest ribbon there
-// as a percentage of its red. That would be 22 for pure red, and 76 for pure gold.
-fn goldness_of_ribbon_to(dish: Str) -> Int {
+// Lures Nutmeg's flock over the left-hand path, and gives the percentage of the ribbons' width
+// there that's gold. The rest is red.
+fn gold_in_ribbons_to(dish: Str) -> Int {
   tab = open_garden()
-  expect reddest_on_the_path(tab).r < 150
-
   tab.type("The kitchen's menu", "Nothing at all")
   tab.click(dish)
   tap(tab, vec2(-16, -26))
   wait(4s)
+  tab.click("Pause")
+  tab.click("Zoom in")
   redraw(tab)
-  color = reddest_on_the_path(tab)
-  expect color.r > 150
-  tab.close()
-  color.g * 100 / color.r
-}
 
-fn reddest_on_the_path(tab: BrowserTab) -> TestColor {
-  List.filled_by(70, k => color_at(tab, vec2(F32(k) * 0.4 - 41, -3.5))).max_by(color => color.r)
-    else panic("no samples")
+  // Zooming doubles each place's distance from (0, -11).
+  hues = List.filled_by(480, k => hue_at(tab, vec2(F32(k % 240) * 0.23 - 81, F32(k / 240) * 2 + 3)))
+  (gold, red) = (hues.count(hue => hue == :gold), hues.count(hue => hue == :red))
+  expect gold + red > 30
+  tab.close()
+  gold * 100 / (gold + red)
 }
 
 test "at night the lawns are dark, and the lanterns and the palace are lit" {
