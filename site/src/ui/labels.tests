@@ -1,5 +1,5 @@
 import test_tabs { BrowserTab, css, wait }
-import ../looking { garden, open_garden, pixel_of, point_at }
+import ../looking { garden, hue_at, open_garden, pixel_of, point_at, redraw, tap }
 
 with test_tabs
 
@@ -78,4 +78,37 @@ test "a dish that a finger touches or serves shows what's in it for three second
     wait(200ms)
     expect labels_in(tab) == []
   }
+}
+
+// Barley and its flock become yearlings after 13 seconds.
+test "stew that five yearlings have taken 17 bites of is in view, labeled, and covered by a tap" {
+  set_time_limit(10m)
+  (tab, at) = (open_garden(), vec2(62, -30))
+  tab.type("The kitchen's menu", "Nothing at all")
+  for _ in 0..5 { tab.click("Previous griffin") }
+  tab.set_frame_rate(4)
+  wait(14s)
+  tab.click("Stew")
+  tap(tab, at)
+  tab.set_frame_rate(20)
+  for _ in 0..100 {
+    if labels_in(tab)[0] == "Stew, 31 bites left" { break }
+    wait(50ms)
+  }
+
+  tab.press("p")
+  tab.set_frame_rate(10)
+  expect labels_in(tab) == ["Stew, 31 bites left", "2 seed to 4 meat"]
+  for _ in 0..5 {
+    expect tab.is_visible("A yearling needs 21 seed to 15 meat.") and tab.is_visible("Eating stew.")
+    tab.press("n")
+  }
+
+  redraw(tab)
+  food =
+    List.filled_by(15, k => hue_at(tab, at + vec2(F32(k % 5 - 2) * 0.8, F32(k / 5) * 0.6 - 0.8)))
+  expect food.count(hue => hue is :red | :gold) >= 13
+
+  tap(tab, at)
+  expect hue_at(tab, at - vec2(0, 0.4)) == :pale
 }
