@@ -478,6 +478,10 @@ test "keys pick a dish, change the watched griffin and open the help" {
 
   tab.press("?")
   expect tab.is_visible("Watch the next griffin")
+  for topic in ["earns a band", "commissions", "Queen’s book", "bites are left", "strands"] {
+    expect tab.has_text(css("dialog"), topic)
+  }
+
   tab.click("Back to the garden")
   expect not tab.is_visible("Watch the next griffin")
 }
