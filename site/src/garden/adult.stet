@@ -10,7 +10,7 @@ const plump_excess = 30
 
 // Any more would leave it further from its target than fasting does, which the rules never allow.
 // So a saved book that says otherwise is nonsense.
-const most_eaten = 521
+pub const most_eaten = 521
 
 pub data Adult { name: Text, flock: Lawn, bands: List<Band>, eaten: Food }
   where bands.size == 4 and eaten.seed <= most_eaten and eaten.meat <= most_eaten

@@ -9,7 +9,7 @@ import ../rules/diet { Diet }
 import ../rules/dish { Dish, Spot }
 import ../rules/food { Food }
 import ../rules/growth { Age, full_grown, spurts_per_stage }
-import ./adult { Adult }
+import ./adult { Adult, most_eaten }
 import ./flight { Flight }
 import ./layout { lawn_count }
 import ./names
@@ -55,7 +55,7 @@ fn bearing_of(seat: Seat) -> F32 {
 pub fn Griffin.name(self) -> Text { names.numbered(@generation * seat_count + @seat) }
 
 pub fn Griffin.as_adult(self, eaten: Food) -> Adult {
-  proved require @bands.size == 4
+  proved require @bands.size == 4 and max(eaten.seed, eaten.meat) <= most_eaten
   claim result.bands == @bands and result.eaten == eaten
 
   Adult { name: @name(), flock: @seat / flock_size, bands: @bands, eaten }

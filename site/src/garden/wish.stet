@@ -77,3 +77,14 @@ pub fn Wish.prospect_of(self, bands: [Band]) -> Prospect? {
 
   :suits
 }
+
+// The advice never misleads: a griffin suits a commission just if it earns each band that it's said
+// to need.
+pub proof fn advises_truly(adult: Adult, wish: Wish) {
+  require wish is not :noble | :haunched | :winged | :plump
+  claim is_wanted(adult, wish) == (every stage in 0..4 {
+    wish.prospect_of(adult.bands[..stage]) == :needs(adult.bands[stage])
+  })
+
+  claim is_wanted(adult, wish) == (wish.prospect_of(adult.bands) == :suits)
+}

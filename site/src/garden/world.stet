@@ -96,6 +96,7 @@ fn World.replace_with_egg(edit self, seat: Seat) {
 
   // The Queen judges the griffin that left, and not the egg that follows it.
   claim @court.has_entered(leaver, old @court)
+  claim leaver.diet() == old @banquet.diets[seat] and leaver.bands.size == 4
   claim @departures() == old @departures() + 1
   claim identical(@banquet.dishes, old @banquet.dishes)
   claim @banquet.diets[seat] == Diet {} and @griffins[seat].doing == :in_egg
