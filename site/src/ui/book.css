@@ -4,3 +4,4 @@ figcaption { position: absolute; top: 8px; left: 12px; font: 17px var(--font-hea
 
 /* Only the entries scroll, so the portrait stays in view. */
 .entries { max-height: max(9rem, 74dvh - 15rem); scroll-padding-block: 3rem; }
+.row-link { white-space: nowrap; }

@@ -1,4 +1,4 @@
-import test_tabs { BrowserTab, css, wait }
+import test_tabs { BrowserTab, css, open_blank_tab, wait }
 import ../looking { garden, hue_at, open_garden, pixel_of, point_at, redraw, tap }
 
 with test_tabs
@@ -111,4 +111,23 @@ test "stew that five yearlings have taken 17 bites of is in view, labeled, and c
 
   tap(tab, at)
   expect hue_at(tab, at - vec2(0, 0.4)) == :pale
+}
+
+test "on a narrow phone, a label stays on the screen under its dish, and no buttons overlap" {
+  set_time_limit(5m)
+  tab = open_blank_tab()
+  tab.add_gpu()
+  tab.add_touch_screen()
+  tab.set_gpu_drawing(false)
+  tab.set_frame_rate(10)
+  tab.resize(320, 640)
+  tab.visit("/")
+  wait(300ms)
+  tab.finger_down(garden(), 12.0, 270.0)
+  tab.finger_up()
+  wait(200ms)
+  label = tab.bounding_box(css(".dish-label"))
+  expect label.x >= 0.0 and 278.0 < label.y < 295.0
+  expect tab.bounding_boxes(css(".toolbar button"))
+    .all(box => not box.overlaps(tab.bounding_box("Zoom in")))
 }
