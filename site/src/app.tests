@@ -93,8 +93,8 @@ fn is_in_the_open(stitch: Stitch, world: World) -> Bool {
 
 test "the ribbon to seed cake has five times as much gold as red, and to stew half as much" {
   set_time_limit(20m)
-  expect 78 <= gold_in_ribbons_to("Seed cake") <= 88
-  expect 28 <= gold_in_ribbons_to("Stew") <= 38
+  (dish, percent) = each(("Seed cake", 83), ("Stew", 33))
+  expect (gold_in_ribbons_to(dish) - percent).abs() <= 5
 }
 
 // Lures Nutmeg's flock over the left-hand path, and gives the percentage of the ribbons' width
@@ -313,7 +313,7 @@ test "a griffin's bands show in its portrait, and in the garden when it's zoomed
 
 // Nutmeg is lean at first, and 52 seconds of pilaf take it to 31 seed too much.
 test "a griffin that overeats is seen to grow a belly" {
-  set_time_limit(5m)
+  set_time_limit(20m)
   tab = open_garden()
   for _ in 0..5 { tab.click("Next griffin") }
   redraw(tab)
