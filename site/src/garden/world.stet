@@ -37,6 +37,8 @@ pub type World {
   }
   // Every dish stands on the grass, whoever served it or moved it.
   claim every dish in @banquet.dishes { grass.has_room_at(dish.at) }
+  // So will any that Undo puts back, and it will still be the player's.
+  claim every dish in @banquet.swept { grass.has_room_at(dish.at) and not @kitchen.owns(dish.id) }
 
 // A garden with only eggs in it.
 pub fn World.new(menu: Menu, seed: Int = 1) -> World {
@@ -67,6 +69,9 @@ pub fn World.run(edit self, seconds: F32) {
   // As many griffins are entered in the book as have left the garden.
   claim @court.arrivals - old @court.arrivals == @departures() - old @departures()
 
+  // Undo has no time limit, and gains no dish that's eaten up or that the kitchen clears.
+  claim @banquet.swept == old @banquet.swept
+
   steps = (seconds / longest_step).ceil().to_int_clamped()
   for _ in 0..steps { @step(seconds / F32(steps)) }
   @ribbons.drop_faded(@time)
@@ -78,6 +83,7 @@ pub fn World.age_of_dish(self, id: Int) -> F32 { @dish_ages.get(id) else 0 }
 
 fn World.step(edit self, seconds: F32) {
   claim @court.arrivals - old @court.arrivals == @departures() - old @departures()
+  claim @banquet.swept == old @banquet.swept
 
   @time += seconds
   @kitchen.step(edit @banquet, seconds)
@@ -146,12 +152,13 @@ pub fn World.serve(edit self, mixture: Mixture, at: Vec2) {
   claim @banquet.dishes == before.filter(dish => not @kitchen.lets_go(dish, before)) + [served]
   claim @banquet.dishes.size == min(before.size + 1, 40)
   claim identical(@kitchen, old @kitchen) and not @kitchen.owns(served.id)
+  claim @banquet.swept == old @banquet.swept
 
   _ = @banquet.serve(mixture, layout.spot_for_dish(at), spared: @kitchen.dish_ids())
 }
 
 pub fn World.change_menu(edit self, menu: Menu) {
-  claim @kitchen.menu == menu
+  claim @kitchen.menu == menu and @banquet.swept == old @banquet.swept
   claim every dish in old @banquet.dishes {
     @banquet.dishes.has(dish) != (old @kitchen).owns(dish.id)
   }
@@ -161,27 +168,47 @@ pub fn World.change_menu(edit self, menu: Menu) {
 
 pub fn World.move_dish(edit self, id: Int, to: Vec2) {
   claim @banquet.dishes == banquet.after_moving(id, layout.spot_for_dish(to), old @banquet.dishes)
-  claim identical(@kitchen, old @kitchen)
+  claim identical(@kitchen, old @kitchen) and @banquet.swept == old @banquet.swept
 
   @banquet.move(id, layout.spot_for_dish(to))
 }
 
 pub fn World.toggle_cover(edit self, id: Int) {
   claim @banquet.dishes == banquet.after_toggling(id, old @banquet.dishes)
-  claim identical(@kitchen, old @kitchen)
+  claim identical(@kitchen, old @kitchen) and @banquet.swept == old @banquet.swept
 
   @banquet.toggle_cover(id)
 }
 
 pub fn World.clear_dishes(edit self) {
+  spec players = (old @banquet.dishes).filter(dish => not (old @kitchen).owns(dish.id))
+
   claim @banquet.dishes.is_empty() and identical(@banquet.diets, old @banquet.diets)
+  claim @banquet.swept == (if players.is_empty() { old @banquet.swept } else { players })
 
-  ids = @banquet.dishes.map(dish => dish.id)
-  for done, id in ids {
-    invariant every dish in @banquet.dishes { ids[done..].has(dish.id) }
+  @banquet.sweep(forgotten: @kitchen.dish_ids())
+}
 
-    @banquet.clear(id)
+// Returns how many of the player's dishes there was no room for.
+pub fn World.undo_clear(edit self) -> Int {
+  spec before = old @banquet
+
+  claim result == max(before.swept.size + before.dishes.size - 40, 0)
+  claim @banquet.dishes == before.swept[result..] + before.dishes
+  claim @banquet.swept == (if before.dishes.size == 40 { before.swept } else { [] })
+
+  // No dish is given back twice: it's never in the garden twice over, or both there and to come.
+  claim every dish in @banquet.dishes {
+    @banquet.dishes.count(other => other.id == dish.id) == 1
+      and every other in @banquet.swept { other.id != dish.id }
   }
+
+  // It turns no time back, for the griffins, the Queen or the kitchen, and serves nothing.
+  claim identical(self, World { ..old self, banquet: @banquet })
+  claim identical(@banquet.diets, before.diets)
+  claim @banquet.served == before.served and @banquet.flown == before.flown
+
+  @banquet.put_back()
 }
 
 const touch_radius: F32 = 4

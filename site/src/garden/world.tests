@@ -317,6 +317,7 @@ type Move =
   | cover(id: u8)
   | order(Menu)
   | clear
+  | undo
 
 fn make(edit world: World, move: Move) {
   match move {
@@ -325,6 +326,7 @@ fn make(edit world: World, move: Move) {
     :cover(id) => world.toggle_cover(id % 16)
     :order(menu) => world.change_menu(menu)
     :clear => world.clear_dishes()
+    :undo => _ = world.undo_clear()
   }
 }
 
@@ -343,6 +345,127 @@ test "whatever the player does, dishes stay on the lawns and griffins stay near"
 
     expect world.griffins.all(griffin => griffin.flight.at.max_abs_component() < 82)
   }
+}
+
+// The model knows the player's dishes by watching them served, and doesn't ask the kitchen.
+test "whatever the player does, Undo puts back what the last Clear took of theirs" (
+  rounds: List<(Move, Bool)>,
+  is_crowded: Bool,
+) {
+  set_time_limit(2m)
+  var world = World(:whim), served = Set<Int>(), taken = List<Dish>()
+  for (move, is_undone) in rounds {
+    first_id = world.banquet.next_id
+    if is_crowded and move is :serve(..) { serve_covered_pies(edit world, 17) }
+    if move is not :undo {
+      players = world.banquet.dishes.filter(dish => served.has(dish.id))
+      if move is :clear and not players.is_empty() { taken = players }
+      make(edit world, move)
+    }
+
+    for id in first_id..world.banquet.next_id { served.add(id) }
+    world.run(0.5)
+    if move is not :undo and not is_undone { continue }
+
+    var expected = copy world.banquet.dishes
+    if expected.size < 40 {
+      for dish in reverse taken {
+        if expected.size < 40 { expected.insert(0, dish) }
+      }
+
+      taken.clear()
+    }
+
+    _ = world.undo_clear()
+    expect world.banquet.dishes == expected and world.banquet.swept == taken
+  }
+}
+
+test "a bitten, a covered and a dragged dish come back as they were, and are eaten again" {
+  var world = world_with([(:stew, vec2(-30, -23))])
+  while world.banquet.dishes[0].bites > 31 { world.run(0.01) }
+  serve_covered_pies(edit world, 1)
+  world.serve(:venison, vec2(-60, 30))
+  world.move_dish(2, vec2(60, -30))
+  set_out = copy world.banquet.dishes
+  expect set_out.map(dish => (dish.bites, dish.is_covered))
+    == [(31, false), (48, true), (48, false)]
+
+  world.clear_dishes()
+  world.run(60)
+  before = copy world
+  expect world.undo_clear() == 0 and world.banquet.dishes == set_out
+  expect before.banquet.cleared == Food { seed: 206, meat: 556 }
+    and world.banquet.cleared == Food {}
+  expect world.griffins == before.griffins and world.banquet.diets == before.banquet.diets
+
+  world.run(0.05)
+  expect world.griffins[0].doing == :fetching(set_out[0])
+  expect world.griffins[5].doing == :fetching(set_out[2])
+
+  world.run(4)
+  expect world.banquet.dish(0)?.bites != 31 and world.banquet.dish(2)?.bites != 48
+  expect world.banquet.dish(1) == set_out[1]
+}
+
+test "dishes that come back are the player's, and leave the kitchen's new ones alone" {
+  var world = World(:pure)
+  world.run(4)
+  serve_covered_pies(edit world, 2)
+  pies = copy world.banquet.dishes[8..]
+  world.clear_dishes()
+  world.run(10)
+
+  // This Clear takes only the kitchen's.
+  world.clear_dishes()
+  world.run(10)
+  kitchens = copy world.banquet.dishes
+  expect kitchens.size == 8 and world.undo_clear() == 0 and world.banquet.dishes == pies + kitchens
+
+  world.change_menu(:closed)
+  expect world.banquet.dishes == pies and world.banquet.swept.is_empty()
+}
+
+test "Undo isn't for a dish that was eaten up, pushed out or taken off the menu" {
+  var world = world_with([(:venison, vec2(-30, -23))])
+  world.run(40)
+  expect world.banquet.dishes.is_empty()
+
+  world.change_menu(:pure)
+  world.run(4)
+  serve_covered_pies(edit world, 33)
+  world.change_menu(:closed)
+  expect world.banquet.dishes.size == 32 and world.banquet.swept.is_empty()
+}
+
+test "if they don't all fit, the newest come back, and the rest stay cleared away" {
+  var world = World(:closed)
+  serve_covered_pies(edit world, 40)
+  pies = copy world.banquet.dishes
+  world.clear_dishes()
+  world.change_menu(:pure)
+  world.run(4)
+  world.serve(:stew, vec2(60, 30))
+  others = copy world.banquet.dishes
+  expect world.undo_clear() == 9 and world.banquet.dishes == pies[9..] + others
+  expect world.banquet.cleared == Food { seed: 1296, meat: 1296 }
+
+  world.change_menu(:closed)
+  expect world.undo_clear() == 0 and world.banquet.dishes.size == 32
+}
+
+test "a full garden keeps its Undo until there's room" {
+  var world = world_with([(:stew, vec2(60, 30))])
+  stew = world.banquet.dishes[0]
+  world.clear_dishes()
+  world.change_menu(:pure)
+  world.run(4)
+  serve_covered_pies(edit world, 32)
+  before = copy world.banquet
+  expect world.undo_clear() == 1 and world.banquet == before
+
+  world.change_menu(:closed)
+  expect world.undo_clear() == 0 and world.banquet.dishes == [stew] + before.dishes[8..]
 }
 
 test "a near miss picks the nearer of two dishes, and a wide one picks neither" {

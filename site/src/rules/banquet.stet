@@ -12,9 +12,11 @@ pub const max_dishes = 40
 // Each griffin has a seat, which passes to an egg when it leaves.
 pub type Seat = Int where 0 <= it < seat_count
 
+// `swept` has the dishes that Undo would put back. Until it does, their food counts as cleared.
 pub type Banquet {
   pub readonly diets: List<Diet>,
   pub readonly dishes: List<Dish> = [],
+  pub readonly swept: List<Dish> = [],
   pub readonly served: Food = Food {},
   pub readonly cleared: Food = Food {},
   pub readonly flown: Food = Food {},
@@ -39,6 +41,16 @@ pub type Banquet {
     every earlier in 0..later { @dishes[earlier].id < @dishes[later].id }
   }
   claim every dish in @dishes { dish.id < @next_id }
+  // A swept dish is older than any in the garden, so putting it back can't make two of it.
+  claim every later in 0..@swept.size {
+    every earlier in 0..later { @swept[earlier].id < @swept[later].id }
+  }
+  claim every gone in @swept {
+    gone.id < @next_id and every dish in @dishes { gone.id < dish.id }
+  }
+  // Putting them back takes no more out of the accounts than clearing them put in.
+  claim @swept.sum(dish => dish.seed()) <= @cleared.seed
+  claim @swept.sum(dish => dish.meat()) <= @cleared.meat
 
 pub fn Banquet.new() -> Banquet { Banquet { diets: List.filled(seat_count, Diet {}) } }
 
@@ -64,7 +76,7 @@ pub fn Banquet.serve(edit self, mixture: Mixture, at: Spot, spared: [Int] = []) 
   claim result == old @next_id and @next_id == result + 1
   claim @served.seed == old @served.seed + mixture.seed * full_bites
   claim @served.meat == old @served.meat + mixture.meat * full_bites
-  claim identical(@diets, old @diets) and @flown == old @flown
+  claim identical(@diets, old @diets) and @flown == old @flown and @swept == old @swept
 
   if @dishes.size == max_dishes {
     oldest = @dishes.first_where(dish => not spared.has(dish.id)) else panic("all are spared")
@@ -96,6 +108,43 @@ pub fn Banquet.clear(edit self, id: Int) {
 fn Banquet.clear_at(edit self, index: Size) {
   dish = @dishes.remove(index)
   @cleared = @cleared.plus(dish.mixture.bite().times(dish.bites))
+}
+
+// Clears every dish. Those whose ids aren't in `forgotten` can be put back, and if there are none
+// such, the last sweep's still can.
+pub fn Banquet.sweep(edit self, forgotten: [Int]) {
+  spec taken = (old @dishes).filter(dish => not forgotten.has(dish.id))
+
+  claim @dishes.is_empty()
+  claim @swept == (if taken.is_empty() { old @swept } else { taken })
+  claim identical(self, Banquet { ..old self, dishes: @dishes, swept: @swept, cleared: @cleared })
+
+  remembered = @dishes.filter(dish => not forgotten.has(dish.id))
+  if not remembered.is_empty() { @swept = remembered }
+  @cleared = @cleared.plus(food_in(@dishes))
+  @dishes.clear()
+}
+
+// Puts back the swept dishes, or the newest of them if they don't all fit, and returns how many it
+// left out. Those are gone for good, unless the garden was so full that nothing came back.
+pub fn Banquet.put_back(edit self) -> Int {
+  spec room = 40 - old @dishes.size
+
+  claim result == max(old @swept.size - room, 0)
+  claim @dishes == (old @swept)[result..] + old @dishes
+  claim if room == 0 { identical(self, old self) } else { @swept.is_empty() }
+  claim identical(self, Banquet { ..old self, dishes: @dishes, swept: @swept, cleared: @cleared })
+
+  if @dishes.size == max_dishes { return @swept.size }
+  left_out = max(@swept.size + @dishes.size - max_dishes, 0)
+  @cleared = @cleared.minus(food_in(@swept[left_out..]))
+  @dishes = @swept[left_out..] + @dishes
+  @swept.clear()
+  left_out
+}
+
+fn food_in(dishes: [Dish]) -> Food {
+  Food { seed: dishes.sum(dish => dish.seed()), meat: dishes.sum(dish => dish.meat()) }
 }
 
 pub fn Banquet.move(edit self, id: Int, to: Spot) {

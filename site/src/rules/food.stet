@@ -12,6 +12,13 @@ pub fn Food.plus(self, other: Food) -> Food {
   Food { seed: @seed + other.seed, meat: @meat + other.meat }
 }
 
+pub fn Food.minus(self, other: Food) -> Food {
+  proved require other.seed <= @seed and other.meat <= @meat
+  claim result.seed == @seed - other.seed and result.meat == @meat - other.meat
+
+  Food { seed: @seed - other.seed, meat: @meat - other.meat }
+}
+
 pub fn Food.times(self, count: Size) -> Food {
   claim result.seed == @seed * count and result.meat == @meat * count
 
