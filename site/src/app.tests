@@ -7,7 +7,7 @@ import ./garden/ribbons { Stitch }
 import ./garden/world { World }
 import ./looking {
   Hue, color_at, drag, garden, hue_at, hue_of, hurry_through, open_garden, pixel_of, point_at,
-  redraw, tap,
+  read_accounts, redraw, tap,
 }
 
 with test_tabs
@@ -462,14 +462,6 @@ test "the accounts add up, and a full dish of stew adds 96 seed and 192 meat to 
   }
 }
 
-// Each row's seed and then its meat.
-fn read_accounts(tab: BrowserTab) -> List<Int> {
-  tab.click("Accounts")
-  numbers = tab.texts(css("td")).filter_map(cell => cell.replace(",", "").to_int())
-  tab.click("Back to the garden")
-  numbers
-}
-
 test "keys pick a dish, change the watched griffin and open the help" {
   tab = open_tab("/")
   for key in ["d", "a", "a", "n"] { tab.press(key) }
@@ -478,7 +470,9 @@ test "keys pick a dish, change the watched griffin and open the help" {
 
   tab.press("?")
   expect tab.is_visible("Watch the next griffin")
-  for topic in ["earns a band", "commissions", "Queen’s book", "bites are left", "strands"] {
+  for topic in [
+    "earns a band", "commissions", "Queen’s book", "bites are left", "strands", "Undo puts back",
+  ] {
     expect tab.has_text(css("dialog"), topic)
   }
 

@@ -97,3 +97,11 @@ pub fn drag(tab: BrowserTab, from: Vec2, to: Vec2) {
   tab.pointer_up()
   redraw(tab)
 }
+
+// Each row's seed and then its meat.
+pub fn read_accounts(tab: BrowserTab) -> List<Int> {
+  tab.click("Accounts")
+  numbers = tab.texts(css("td")).filter_map(cell => cell.replace(",", "").to_int())
+  tab.click("Back to the garden")
+  numbers
+}

@@ -7,12 +7,23 @@ import ./book { Book, StartAgain }
 import ./game
 import ./help { Help }
 
-type Action = more_seed | more_meat | serve | next_griffin | pause | hurry | book | accounts | help
+type Action =
+  | more_seed
+  | more_meat
+  | serve
+  | undo
+  | next_griffin
+  | pause
+  | hurry
+  | book
+  | accounts
+  | help
 
 const commands: List<Command<Action>> = [
   Command { id: :more_seed, label: "Pick a dish with more seed", keys: "a" },
   Command { id: :more_meat, label: "Pick a dish with more meat", keys: "d" },
   Command { id: :serve, label: "Serve it near the watched griffin", keys: "s" },
+  Command { id: :undo, label: "Undo the last Clear", keys: "u" },
   Command { id: :next_griffin, label: "Watch the next griffin", keys: "n" },
   Command { id: :pause, label: "Pause", keys: "p" },
   Command { id: :hurry, label: "Hurry", keys: "h" },
@@ -37,6 +48,7 @@ fn perform(chosen: Action) {
     :more_seed => game.pick_next(-1)
     :more_meat => game.pick_next(1)
     :serve => game.serve_near_watched()
+    :undo => game.undo_clear()
     :next_griffin => game.watch_next(1)
     :pause => game.toggle_pace(:paused)
     :hurry => game.toggle_pace(:hurried)

@@ -1,10 +1,11 @@
 // The page's state. It's all on the CPU, so nothing is lost if the browser takes the GPU away.
 import shading { Vec2, direction }
 import storage
+import widgets/toasts
 import ../garden/court { Court }
 import ../garden/kitchen { Menu }
 import ../garden/world { World }
-import ../rules/banquet { Seat, seat_count }
+import ../rules/banquet { Seat, max_dishes, seat_count }
 import ../rules/food { Mixture }
 import ./touch { Target }
 
@@ -79,6 +80,20 @@ pub fn serve_near_watched() {
 pub fn move_dish(id: Int, to: Vec2) { @world.move_dish(id, to) }
 pub fn clear_dishes() { @world.clear_dishes() }
 pub fn change_menu(menu: Menu) { @world.change_menu(menu) }
+
+pub live can_undo = not @world.banquet.swept.is_empty()
+
+pub fn undo_clear() {
+  left_out = @world.undo_clear()
+  if @can_undo {
+    toasts.show("The garden is full. Undo will work once there's room.", kind: :warning)
+  } else if left_out > 0 {
+    toasts.show(
+      "The garden holds {max_dishes} dishes, so {left_out} of yours didn't come back.",
+      kind: :warning,
+    )
+  }
+}
 
 // ## Griffins
 

@@ -27,6 +27,9 @@ pub view Help() {
       "The book and her wishes are kept until you start again, from the book."
     </li>
     <li>"Order a poor menu from the kitchen, or shut it and do better yourself."</li>
+    <li>
+      "Clear takes every dish away. Undo puts back yours from the last Clear that took any, as far as there’s room."
+    </li>
     <li>"Scroll or pinch to look closer, and drag the ground to look around."</li>
     <li>
       "Or Tab to the garden, where the arrows aim, Enter taps, and Shift with an arrow drags."

@@ -1,2 +1,3 @@
-.row { flex-wrap: nowrap; }
+.row { flex-wrap: nowrap; gap: 4px; }
 select { flex: 1; min-width: 0; }
+button { padding-inline: 7px; }

@@ -14,6 +14,13 @@ pub view Orders() {
         }
       </select>
       <button data-tip="Take every dish away" on.click={game.clear_dishes()}>"Clear"</button>
+      <button
+        data-tip="Put back your dishes that Clear took"
+        disabled={not game.can_undo}
+        on.click={game.undo_clear()}
+      >
+        "Undo"
+      </button>
     </div>
     <p class="muted">{@report}</p>
   </section>
