@@ -1,6 +1,6 @@
 import json
 import shading { vec2 }
-import test_tabs { BrowserTab, css, open_tab, role, wait }
+import test_tabs { BoundingBox, BrowserTab, becomes_true, css, open_tab, role, wait }
 import ../art/anatomy
 import ../garden/court { Court }
 import ../looking { Hue, hue_of, open_undrawn_garden, redraw }
@@ -299,4 +299,34 @@ test "the panel follows a griffin that earns red and then blue, while a commissi
   expect tab.is_visible("A fledgling needs 30 seed to 6 meat.")
     and tab.is_visible("Bands: red, blue")
   expect tab.texts(css(".prospect")) == ["It can no longer suit the commission."]
+}
+
+fn is_within(inner: BoundingBox, outer: BoundingBox) -> Bool {
+  outer.x <= inner.x
+    and inner.x + inner.width <= outer.x + outer.width
+    and outer.y <= inner.y
+    and inner.y + inner.height <= outer.y + outer.height
+}
+
+// The kitchen is shut, so some griffins get the panel's longest words, about being hungry.
+test "at 1280 by 800, the panel shows each griffin's build under each commission" {
+  set_time_limit(10m)
+  tab = open_undrawn_garden()
+  tab.resize(1280, 800)
+  tab.type("The kitchen's menu", "Nothing at all")
+  wait(9s)
+  tab.click("Pause")
+  for granted in [1, 3, 5, 7] {
+    saved = saved_after(List.filled(35, noble))
+    tab.store(:local, "court", saved.replace(`"granted":1`, "\"granted\":{granted}"))
+    expect becomes_true(2s, () => tab.is_visible("{granted} granted"))
+    for _ in 0..20 {
+      tab.press("n")
+      expect tab.count(css(".prospect")) == 1
+
+      // The panel has 14 pixels of padding, which mustn't make it scroll either.
+      build = tab.bounding_box(css("#inspector dl > :last-child"))
+      expect is_within(build, BoundingBox { x: 980.0, y: 0.0, width: 300.0, height: 786.0 })
+    }
+  }
 }
