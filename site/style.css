@@ -59,4 +59,5 @@ dialog, dialog * { --background: var(--night); --card: var(--night); --popover: 
 @media (max-width: 760px) {
   main { grid-template: "garden" 60dvh "tray" auto "side" 1fr / minmax(0, 1fr); height: auto; min-height: 100dvh; }
   aside { border: 0; }
+  dialog:has(.entries) { padding-inline: 16px; }
 }

@@ -1,6 +1,8 @@
 import json
 import shading { vec2 }
-import test_tabs { BoundingBox, BrowserTab, becomes_true, css, open_tab, role, wait }
+import test_tabs {
+  BoundingBox, BrowserTab, becomes_true, css, open_blank_tab, open_tab, role, wait,
+}
 import ../art/anatomy
 import ../garden/court { Court }
 import ../looking { Hue, hue_of, open_undrawn_garden, redraw }
@@ -328,5 +330,39 @@ test "at 1280 by 800, the panel shows each griffin's build under each commission
       build = tab.bounding_box(css("#inspector dl > :last-child"))
       expect is_within(build, BoundingBox { x: 980.0, y: 0.0, width: 300.0, height: 786.0 })
     }
+  }
+}
+
+test "at 375 by 667, the book opens with the portrait and three whole entries in view" {
+  set_time_limit(5m)
+
+  // These have the longest name, build and wish.
+  wordy = Adult { ..stout, name: "Marigold", bands: commissioned.bands }
+  saved = saved_after(List.filled(5, noble) + List.filled(5, wordy))
+  tab = open_blank_tab()
+  if each(false, true) { tab.add_touch_screen() }
+  tab.resize(375, 667)
+  tab.store(:local, "court", saved.replace("red_red_blue_blue", "red_blue_gold_blue"))
+  tab.visit("/")
+  tab.click("The Queen's book")
+  wait(1s)
+  expect entries_in(tab)[..3] == [10, 9, 8].map(number => {
+    "{number}. Marigold | red, red, blue, blue | All haunches | Yes | 130 | 260 | five banded red, blue, gold, blue"
+  })
+
+  (leaflet, list) = (tab.bounding_box(css("dialog")), tab.bounding_box(css(".entries")))
+  portrait = tab.bounding_box(css("#likeness"))
+  expect is_within(leaflet, BoundingBox { x: 0.0, y: 0.0, width: 375.0, height: 667.0 })
+  for part in [portrait, list, tab.bounding_box("Back to the garden")] {
+    expect is_within(part, leaflet)
+  }
+
+  cells = tab.bounding_boxes(css("dialog td"))[..21]
+  for cell in cells {
+    expect is_within(cell, list) and cell.y >= portrait.y + portrait.height
+    expect cells.count(other => other.overlaps(cell)) == 1
+
+    // Even "Yes" or "130" is this wide, so long as it has its label.
+    expect cell.width > 40.0
   }
 }
