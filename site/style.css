@@ -56,6 +56,13 @@ dialog, dialog * { --background: var(--night); --card: var(--night); --popover: 
 .toasts { --toasts-inset: auto auto 8.5rem 0.5rem; }
 :root:has(.entries) .toasts { --toasts-inset: 0.5rem 0.5rem auto auto; }
 
+/* A touch screen has larger words and buttons, so its panel is wider and more closely set. */
+@media (pointer: coarse) and (width > 760px) {
+  main { grid-template-columns: minmax(0, 1fr) 340px; }
+  aside { gap: 5px; padding-block: 8px; }
+  aside section { gap: 4px; padding-top: 5px; }
+}
+
 @media (max-width: 760px) {
   main { grid-template: "garden" 60dvh "tray" auto "side" 1fr / minmax(0, 1fr); height: auto; min-height: 100dvh; }
   aside { border: 0; }

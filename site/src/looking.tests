@@ -18,8 +18,9 @@ pub fn open_garden(is_paused: Bool = false) -> BrowserTab {
 }
 
 // Time passes in this one too, but nothing is drawn, which is far quicker.
-pub fn open_undrawn_garden(saved: Str? = none) -> BrowserTab {
+pub fn open_undrawn_garden(saved: Str? = none, has_touch: Bool = false) -> BrowserTab {
   tab = open_blank_tab()
+  if has_touch { tab.add_touch_screen() }
   tab.add_gpu()
   tab.set_gpu_drawing(false)
   tab.set_frame_rate(4)

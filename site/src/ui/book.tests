@@ -313,11 +313,22 @@ fn is_within(inner: BoundingBox, outer: BoundingBox) -> Bool {
 // The kitchen is shut, so some griffins get the panel's longest words, about being hungry.
 test "at 1280 by 800, the panel shows each griffin's build under each commission" {
   set_time_limit(10m)
-  tab = open_undrawn_garden()
+  has_touch = each(false, true)
+  tab = open_undrawn_garden(has_touch: has_touch)
   tab.resize(1280, 800)
   tab.type("The kitchen's menu", "Nothing at all")
   wait(9s)
   tab.click("Pause")
+  expect not tab.overflows_horizontally(css("aside"))
+
+  // The panel's padding mustn't make it scroll either.
+  room = BoundingBox {
+    x: 0.0,
+    y: 0.0,
+    width: 1280.0,
+    height: if has_touch { 792.0 } else { 786.0 },
+  }
+
   for granted in [1, 3, 5, 7] {
     saved = saved_after(List.filled(35, noble))
     tab.store(:local, "court", saved.replace(`"granted":1`, "\"granted\":{granted}"))
@@ -325,10 +336,7 @@ test "at 1280 by 800, the panel shows each griffin's build under each commission
     for _ in 0..20 {
       tab.press("n")
       expect tab.count(css(".prospect")) == 1
-
-      // The panel has 14 pixels of padding, which mustn't make it scroll either.
-      build = tab.bounding_box(css("#inspector dl > :last-child"))
-      expect is_within(build, BoundingBox { x: 980.0, y: 0.0, width: 300.0, height: 786.0 })
+      expect is_within(tab.bounding_box(css("#inspector dl > :last-child")), room)
     }
   }
 }

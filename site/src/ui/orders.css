@@ -1,3 +1,3 @@
 .row { flex-wrap: nowrap; gap: 4px; }
-select { flex: 1; min-width: 0; }
+select { flex: 1; width: 0; min-width: 0; }
 button { padding-inline: 7px; }
