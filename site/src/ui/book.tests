@@ -1,19 +1,15 @@
-import json
 import shading { vec2 }
 import test_tabs {
   BoundingBox, BrowserTab, becomes_true, css, open_blank_tab, open_tab, role, wait,
 }
 import ../art/anatomy
-import ../garden/court { Court }
 import ../looking { Hue, hue_of, open_undrawn_garden, redraw }
-import ../rules/food { Food }
+import ../reading {
+  commissioned, counting_down, eighteen, entries_in, first_wish, noble, numbers_in_book, read_book,
+  saved_after, standing_in, starved, stout,
+}
 
 with test_tabs
-
-// Each entry's cells, with a bar between them.
-fn entries_in(tab: BrowserTab) -> List<Text> {
-  tab.texts(css("dialog td")).chunks(7).map(cells => cells.join(" | "))
-}
 
 test "the book is empty at first, and lists the oldest flock as it arrives" {
   set_time_limit(5m)
@@ -30,62 +26,6 @@ test "the book is empty at first, and lists the oldest flock as it arrives" {
   tab.click("2. Pippin")
   expect tab.texts(css("figcaption")) == ["2. Pippin"]
 }
-
-const noble = Adult {
-  name: "Fig",
-  flock: 3,
-  bands: [:blue, :blue, :blue, :blue],
-  eaten: Food { seed: 210, meat: 216 },
-}
-
-const stout = Adult {
-  name: "Tansy",
-  flock: 1,
-  bands: [:blue, :blue, :red, :red],
-  eaten: Food { seed: 130, meat: 260 },
-}
-
-const starved = Adult {
-  name: "Clove",
-  flock: 1,
-  bands: [:grey, :grey, :grey, :grey],
-  eaten: Food {},
-}
-
-const commissioned = Adult { ..noble, name: "Poppy", bands: [:red, :red, :blue, :blue] }
-
-fn saved_after(adults: [Adult]) -> Text {
-  var court = Court()
-  for adult in adults { _ = court.receive(adult) }
-  json.encode(court)
-}
-
-// One wish is granted, three griffins count toward the commission, and there are 18 entries.
-fn eighteen() -> Text {
-  saved_after(
-    List.filled(5, noble) + List.filled(9, starved) + List.filled(3, commissioned) + [stout]
-  )
-}
-
-// What the Queen wants, how many have pleased her, and how many wishes are granted.
-fn standing_in(tab: BrowserTab) -> Text {
-  "{tab.texts(css("#wishes b"))[0]}: {tab.value(css("#wishes progress"))}, {tab.texts(css("#wishes span"))[0]}"
-}
-
-const first_wish = "five noble griffins: 0, 0 granted"
-
-fn read_book(tab: BrowserTab) -> List<Text> {
-  tab.click("The Queen's book")
-  entries = entries_in(tab)
-  tab.click("Back to the garden")
-  entries
-}
-
-fn numbers_in_book(tab: BrowserTab) -> List<Int> {
-  read_book(tab).filter_map(entry => entry.cut('.').0.to_int())
-}
-
-fn counting_down(from: Int, to: Int) -> List<Int> { List.filled_by(from - to + 1, k => from - k) }
 
 test "a reload keeps the book and the Queen's progress, and doesn't congratulate anyone" {
   set_time_limit(5m)

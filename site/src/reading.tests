@@ -1,0 +1,67 @@
+// Helpers for the tests that save a book, or read one from the page.
+import json
+import test_tabs { BrowserTab, css }
+import ./garden/adult { Adult }
+import ./garden/court { Court }
+import ./rules/food { Food }
+
+pub const noble = Adult {
+  name: "Fig",
+  flock: 3,
+  bands: [:blue, :blue, :blue, :blue],
+  eaten: Food { seed: 210, meat: 216 },
+}
+
+pub const stout = Adult {
+  name: "Tansy",
+  flock: 1,
+  bands: [:blue, :blue, :red, :red],
+  eaten: Food { seed: 130, meat: 260 },
+}
+
+pub const starved = Adult {
+  name: "Clove",
+  flock: 1,
+  bands: [:grey, :grey, :grey, :grey],
+  eaten: Food {},
+}
+
+pub const commissioned = Adult { ..noble, name: "Poppy", bands: [:red, :red, :blue, :blue] }
+
+pub fn saved_after(adults: [Adult]) -> Text {
+  var court = Court()
+  for adult in adults { _ = court.receive(adult) }
+  json.encode(court)
+}
+
+// One wish is granted, three griffins count toward the commission, and there are 18 entries.
+pub fn eighteen() -> Text {
+  saved_after(
+    List.filled(5, noble) + List.filled(9, starved) + List.filled(3, commissioned) + [stout]
+  )
+}
+
+// Each entry's cells, with a bar between them.
+pub fn entries_in(tab: BrowserTab) -> List<Text> {
+  tab.texts(css("dialog td")).chunks(7).map(cells => cells.join(" | "))
+}
+
+// What the Queen wants, how many have pleased her, and how many wishes are granted.
+pub fn standing_in(tab: BrowserTab) -> Text {
+  "{tab.texts(css("#wishes b"))[0]}: {tab.value(css("#wishes progress"))}, {tab.texts(css("#wishes span"))[0]}"
+}
+
+pub const first_wish = "five noble griffins: 0, 0 granted"
+
+pub fn read_book(tab: BrowserTab) -> List<Text> {
+  tab.click("The Queen's book")
+  entries = entries_in(tab)
+  tab.click("Back to the garden")
+  entries
+}
+
+pub fn numbers_in_book(tab: BrowserTab) -> List<Int> {
+  read_book(tab).filter_map(entry => entry.cut('.').0.to_int())
+}
+
+pub fn counting_down(from: Int, to: Int) -> List<Int> { List.filled_by(from - to + 1, k => from - k) }
