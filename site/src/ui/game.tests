@@ -1,0 +1,78 @@
+// Saving the book, and sharing it between tabs.
+import test_tabs { BrowserTab, css, open_blank_tab, wait }
+import ../looking { open_undrawn_garden }
+import ../reading {
+  counting_down, eighteen, first_wish, noble, numbers_in_book, read_book, saved_after, standing_in,
+}
+
+with test_tabs
+
+// The first five to arrive in any garden, newest first.
+const first_flock: List<Text> = ["Quince", "Rufus", "Marigold", "Pippin", "Saffron"]
+
+fn entries_of_first_flock(last_number: Int, wish: Str) -> List<Text> {
+  List.filled_by(5, place => {
+    "{last_number - place}. {first_flock[place]} | blue, blue, blue, blue | Noble | No | 216 | 216 | {wish}"
+  })
+}
+
+// This is in a browser of its own, so no other tab hears of it.
+fn open_elsewhere(saved: Str?) -> BrowserTab {
+  tab = open_blank_tab(browser: "elsewhere")
+  tab.store(:local, "court", saved)
+  tab.visit("/")
+  tab
+}
+
+fn start_again_in(tab: BrowserTab) {
+  for button in ["The Queen's book", "Start again", "Empty the book", "Back to the garden"] {
+    tab.click(button)
+  }
+}
+
+// What another tab would save, if it started again from this.
+fn after_starting_again(saved: Str?) -> Text {
+  other = open_elsewhere(saved)
+  start_again_in(other)
+  emptied = other.stored(:local, "court") else panic("it saved nothing")
+  other.close()
+  emptied
+}
+
+// ## A tab that has missed some saves
+
+test "a tab that slept while the book grew shows it on waking, and adds to it" {
+  set_time_limit(10m)
+  other = open_elsewhere(eighteen())
+  entries = read_book(other)
+  other.close()
+
+  tab = open_undrawn_garden(saved_after([noble, noble]))
+  tab.hide()
+  tab.store(:local, "court", eighteen(), is_heard: false)
+  tab.show()
+  wait(1s)
+  expect read_book(tab) == entries and entries.size == 18 and tab.count(css(".toast")) == 0
+  expect standing_in(tab) == "five banded red, red, blue, blue: 3, 1 granted"
+
+  wait(19s)
+  for _ in 0..2 {
+    expect read_book(tab) == entries_of_first_flock(23, "no wish") + entries
+    expect standing_in(tab) == "five banded red, red, blue, blue: 3, 1 granted"
+    tab.reload()
+  }
+}
+
+test "a tab that slept while another started again doesn't bring the book back" {
+  set_time_limit(10m)
+  emptied = after_starting_again(eighteen())
+  tab = open_undrawn_garden(eighteen())
+  tab.hide()
+  tab.store(:local, "court", emptied, is_heard: false)
+  tab.show()
+  expect read_book(tab) == [] and standing_in(tab) == first_wish
+
+  wait(20s)
+  expect read_book(tab) == entries_of_first_flock(5, "five noble griffins")
+  expect standing_in(tab) == "five banded red, red, blue, blue: 0, 1 granted"
+}
