@@ -1,8 +1,11 @@
 // Saving the book, and sharing it between tabs.
+import json
 import test_tabs { BrowserTab, css, open_blank_tab, wait }
+import ../garden/adult { Adult }
 import ../looking { open_undrawn_garden }
 import ../reading {
-  counting_down, eighteen, first_wish, noble, numbers_in_book, read_book, saved_after, standing_in,
+  commissioned, counting_down, eighteen, first_wish, noble, numbers_in_book, read_book, saved_after,
+  standing_in,
 }
 
 with test_tabs
@@ -75,4 +78,63 @@ test "a tab that slept while another started again doesn't bring the book back" 
   wait(20s)
   expect read_book(tab) == entries_of_first_flock(5, "five noble griffins")
   expect standing_in(tab) == "five banded red, red, blue, blue: 0, 1 granted"
+}
+
+// ## Every way of missing a save
+
+fn court_in(saved: Str?) -> Court { json.decode<Court>(saved else return Court()) }
+
+fn with_entries(take court: Court, adults: [Adult]) -> Court {
+  for adult in adults { _ = court.receive(adult) }
+  court
+}
+
+// The first five to arrive in any garden, in their order.
+fn first_arrivals() -> List<Adult> {
+  var garden = World.under_way()
+  garden.run(20)
+  garden.court.book.map(entry => entry.adult).reversed()
+}
+
+// The page shows this book and this progress, and has saved them.
+fn expect_court(tab: BrowserTab, court: Court) {
+  expect court_in(tab.stored(:local, "court")) == court
+  expect standing_in(tab) == "{court.wish().wording}: {court.pleasing}, {court.granted} granted"
+  tab.click("The Queen's book")
+  expect tab.texts(css(".row-link"))
+    == court.book.map(entry => "{entry.number}. {entry.adult.name}")
+  expect not tab.has_text(css("dialog"), "wouldn't save")
+  tab.click("Back to the garden")
+}
+
+// What other tabs may do to the book.
+table Change      | starts_again: Bool | entries: Int {
+  grows           | false              | 3
+  outgrows_sixty  | false              | 61
+  is_emptied      | true               | 0
+  is_filled_again | true               | 19
+}
+
+fn after_change(change: Change, saved: Str?) -> Court {
+  begun = if change.starts_again { court_in(after_starting_again(saved)) } else { court_in(saved) }
+  with_entries(begun, List.filled(change.entries, commissioned))
+}
+
+test "whatever a tab has missed, its griffins go in after all that's saved, and change none of it" {
+  set_time_limit(20m)
+  (known, change, is_woken) = (each(none, some(eighteen())), each(Change.all), each(true, false))
+  newest = after_change(change, known)
+  tab = open_undrawn_garden(known)
+  if is_woken { tab.hide() }
+  tab.store(:local, "court", json.encode(newest), is_heard: false)
+  if is_woken {
+    tab.show()
+    expect_court(tab, newest)
+  }
+
+  tab.press("h")
+  wait(5s)
+  expected = with_entries(newest, first_arrivals())
+  expect_court(tab, expected)
+  expect tab.count(css(".toast")) == expected.granted - newest.granted
 }
