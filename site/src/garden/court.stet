@@ -71,3 +71,42 @@ pub spec fn Court.has_entered(self, adult: Adult, before: Court) -> Bool {
     and @pleased_in_all() == before.pleased_in_all() + (if is_counted { 1 } else { 0 })
     and every place in 1..@book.size { @book[place] == before.book[place - 1] }
 }
+
+// Presents several in turn. Returns whether that granted a wish.
+pub fn Court.receive_all(edit self, adults: [Adult]) -> Bool {
+  claim @follows(old self, adults)
+  claim result == (@granted > old @granted)
+
+  spec before = self
+  granted = @granted
+  for place, adult in adults {
+    invariant @follows(before, adults[..place])
+    _ = @receive(adult)
+  }
+
+  @granted > granted
+}
+
+// This is the earlier book with each of these griffins entered once, in order. The earlier entries
+// are as they were, as far as the last 60 go, and the Queen has lost no count and made none up.
+pub spec fn Court.follows(self, earlier: Court, adults: [Adult]) -> Bool {
+  @arrivals == earlier.arrivals + adults.size
+    and 0 <= @pleased_in_all() - earlier.pleased_in_all() <= adults.size
+    and every place, entry in @book {
+      if place < adults.size {
+        entry.adult == adults[adults.size - 1 - place]
+      } else {
+        entry == earlier.book[place - adults.size]
+      }
+    }
+}
+
+// The griffins that were entered after the one with this number, in their order.
+pub fn Court.entered_after(self, number: Size) -> List<Adult> {
+  require 0 <= @arrivals - number <= @book.size
+  claim result.size == @arrivals - number
+  claim every place, adult in result { adult == @book[result.size - 1 - place].adult }
+
+  count = @arrivals - number
+  List.filled_by(count, place => @book[count - 1 - place].adult)
+}

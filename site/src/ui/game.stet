@@ -2,6 +2,7 @@
 import shading { Vec2, direction }
 import storage
 import widgets/toasts
+import ../garden/adult { Adult }
 import ../garden/court { Court }
 import ../garden/kitchen { Menu }
 import ../garden/world { World }
@@ -45,6 +46,21 @@ fn opening_world(court: Court) -> World {
 
 fn follow_saved() { @world.replace_court(@saved.value) }
 
+// A frozen tab hears of no saves.
+task follow_on_waking {
+  loop {
+    await Window.wait_for(["visibilitychange"])
+    @saved.read_again()
+    follow_saved()
+  }
+}
+
+// They go in the newest saved book, which may be ahead of this tab's.
+fn enter(arrived: [Adult]) {
+  if @saved.change(court => court.receive_all(arrived)) { @celebrations += 1 }
+  follow_saved()
+}
+
 pub fn start_again() {
   @world.replace_court(Court())
   @saved.set(Court())
@@ -53,10 +69,9 @@ pub fn start_again() {
 // ## Time
 
 pub fn advance(seconds: F64) {
-  (arrivals, granted) = (@world.court.arrivals, @world.court.granted)
+  arrivals = @world.court.arrivals
   @world.run(F32(seconds.clamp(0.0, longest_frame_seconds) * @pace.speed))
-  if @world.court.arrivals != arrivals { @saved.set(@world.court) }
-  if @world.court.granted != granted { @celebrations += 1 }
+  if @world.court.arrivals != arrivals { enter(@world.court.entered_after(arrivals)) }
 }
 
 pub fn toggle_pace(choice: Pace) {

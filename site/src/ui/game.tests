@@ -122,19 +122,25 @@ fn after_change(change: Change, saved: Str?) -> Court {
 
 test "whatever a tab has missed, its griffins go in after all that's saved, and change none of it" {
   set_time_limit(20m)
-  (known, change, is_woken) = (each(none, some(eighteen())), each(Change.all), each(true, false))
-  newest = after_change(change, known)
-  tab = open_undrawn_garden(known)
-  if is_woken { tab.hide() }
-  tab.store(:local, "court", json.encode(newest), is_heard: false)
-  if is_woken {
-    tab.show()
-    expect_court(tab, newest)
-  }
+  known = each(none, some(eighteen()))
+  tab = open_undrawn_garden()
+  for change in Change.all {
+    newest = after_change(change, known)
+    for is_woken in [true, false] {
+      tab.store(:local, "court", known)
+      tab.reload()
+      if is_woken { tab.hide() }
+      tab.store(:local, "court", json.encode(newest), is_heard: false)
+      if is_woken {
+        tab.show()
+        expect_court(tab, newest)
+      }
 
-  tab.press("h")
-  wait(5s)
-  expected = with_entries(newest, first_arrivals())
-  expect_court(tab, expected)
-  expect tab.count(css(".toast")) == expected.granted - newest.granted
+      tab.press("h")
+      wait(5s)
+      expected = with_entries(newest, first_arrivals())
+      expect_court(tab, expected)
+      expect tab.count(css(".toast")) == expected.granted - newest.granted
+    }
+  }
 }
