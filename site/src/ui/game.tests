@@ -144,3 +144,53 @@ test "whatever a tab has missed, its griffins go in after all that's saved, and 
     }
   }
 }
+
+// ## Saves that were refused
+
+fn has_warning(tab: BrowserTab) -> Bool {
+  tab.click("The Queen's book")
+  is_warned = tab.has_text(css("dialog"), "wouldn't save")
+  tab.click("Back to the garden")
+  is_warned
+}
+
+// It's a first visit, paused after five griffins have arrived. The browser would now save again.
+fn open_with_five_unsaved() -> BrowserTab {
+  tab = open_undrawn_garden()
+  tab.set_storage_full(true)
+  wait(20s)
+  tab.click("Pause")
+  expect numbers_in_book(tab) == counting_down(5, 1) and has_warning(tab)
+  tab.set_storage_full(false)
+  tab
+}
+
+test "entries that couldn't be saved go in after those that another tab saves" {
+  set_time_limit(10m)
+  first = open_with_five_unsaved()
+  second = open_undrawn_garden()
+  wait(20s)
+  for _ in 0..2 {
+    for tab in [first, second] {
+      expect read_book(tab)
+        == entries_of_first_flock(10, "no wish") + entries_of_first_flock(5, "five noble griffins")
+      expect standing_in(tab) == "five banded red, red, blue, blue: 0, 1 granted"
+      expect not has_warning(tab)
+      tab.reload()
+    }
+  }
+}
+
+test "starting again empties another tab's unsaved entries, though the saved book was empty" {
+  set_time_limit(10m)
+  first = open_with_five_unsaved()
+  second = open_undrawn_garden()
+  start_again_in(second)
+  wait(250ms)
+  expect read_book(first) == [] and standing_in(first) == first_wish and not has_warning(first)
+
+  wait(20s)
+  for tab in [first, second] {
+    expect read_book(tab) == entries_of_first_flock(5, "five noble griffins")
+  }
+}
