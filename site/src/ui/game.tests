@@ -98,7 +98,9 @@ fn first_arrivals() -> List<Adult> {
 
 // The page shows this book and this progress, and has saved them.
 fn expect_court(tab: BrowserTab, court: Court) {
-  expect court_in(tab.stored(:local, "court")) == court
+  stored = court_in(tab.stored(:local, "court"))
+  expect (stored.book, stored.granted, stored.pleasing)
+    == (court.book, court.granted, court.pleasing)
   expect standing_in(tab) == "{court.wish().wording}: {court.pleasing}, {court.granted} granted"
   tab.click("The Queen's book")
   expect tab.texts(css(".row-link"))
@@ -192,5 +194,47 @@ test "starting again empties another tab's unsaved entries, though the saved boo
   wait(20s)
   for tab in [first, second] {
     expect read_book(tab) == entries_of_first_flock(5, "five noble griffins")
+  }
+}
+
+// How a tab comes to find that the saved book has changed.
+type News = heard | on_waking | at_next_griffin
+
+// Two of the flock arrive while the browser refuses to save, and three once other tabs have saved.
+test "whatever was refused, each griffin is entered once, unless the player has started again since" {
+  set_time_limit(20m)
+  (known, is_emptied_here) = (each(none, some(eighteen())), each(false, true))
+  (tab, flock) = (open_undrawn_garden(), first_arrivals())
+  for change in Change.all {
+    for news in News.all {
+      tab.store(:local, "court", known)
+      tab.reload()
+      tab.set_storage_full(true)
+      if is_emptied_here { start_again_in(tab) }
+      kept = if is_emptied_here { Court() } else { court_in(known) }
+      tab.press("h")
+      wait(4s)
+      tab.press("h")
+      wait(250ms)
+      tab.press("p")
+      expect numbers_in_book(tab) == counting_down(kept.arrivals + 2, 1) and has_warning(tab)
+
+      tab.set_storage_full(false)
+      newest = after_change(change, tab.stored(:local, "court"))
+      if news == :on_waking { tab.hide() }
+      tab.store(:local, "court", json.encode(newest), is_heard: news == :heard)
+      if news == :on_waking { tab.show() }
+
+      others = List.filled(change.entries, commissioned)
+      expected = if change.starts_again { newest } else { with_entries(kept, others + flock[..2]) }
+      if news != :at_next_griffin {
+        wait(1s)
+        expect_court(tab, expected)
+      }
+
+      tab.press("p")
+      wait(1s)
+      expect_court(tab, with_entries(expected, flock[2..]))
+    }
   }
 }
