@@ -64,4 +64,6 @@ pub fn numbers_in_book(tab: BrowserTab) -> List<Int> {
   read_book(tab).filter_map(entry => entry.cut('.').0.to_int())
 }
 
-pub fn counting_down(from: Int, to: Int) -> List<Int> { List.filled_by(from - to + 1, k => from - k) }
+pub fn counting_down(from: Int, to: Int) -> List<Int> {
+  List.filled_by(from - to + 1, k => from - k)
+}

@@ -10,8 +10,10 @@ pub data Entry { number: Size, adult: Adult, counted_toward: Wish? }
 pub Entry is Json
 
 // `pleasing` counts the griffins that have suited her present wish, and `arrivals` all that have
-// reached the palace.
+// reached the palace. Each "Start again" begins a new `edition`, which tells its book from any
+// other.
 pub type Court {
+  pub readonly edition: Text? = none,
   pub readonly granted: Size = 0,
   pub readonly pleasing: Size = 0,
   pub readonly arrivals: Size = 0,
@@ -26,7 +28,12 @@ pub type Court {
 
 pub Court is Json
 
-pub fn Court.new() -> Court { Court {} }
+pub fn Court.new(take edition: Text? = none) -> Court { Court { edition } }
+
+// Whether this is the same book, with nothing done to it but adding entries.
+pub fn Court.continues(self, earlier: Court) -> Bool {
+  @edition == earlier.edition and @arrivals >= earlier.arrivals
+}
 
 pub fn Court.wish(self) -> Wish {
   claim result
@@ -81,6 +88,7 @@ pub fn Court.receive_all(edit self, adults: [Adult]) -> Bool {
   granted = @granted
   for place, adult in adults {
     invariant @follows(before, adults[..place])
+
     _ = @receive(adult)
   }
 
@@ -90,7 +98,8 @@ pub fn Court.receive_all(edit self, adults: [Adult]) -> Bool {
 // This is the earlier book with each of these griffins entered once, in order. The earlier entries
 // are as they were, as far as the last 60 go, and the Queen has lost no count and made none up.
 pub spec fn Court.follows(self, earlier: Court, adults: [Adult]) -> Bool {
-  @arrivals == earlier.arrivals + adults.size
+  @edition == earlier.edition
+    and @arrivals == earlier.arrivals + adults.size
     and 0 <= @pleased_in_all() - earlier.pleased_in_all() <= adults.size
     and every place, entry in @book {
       if place < adults.size {
