@@ -128,7 +128,7 @@ fn World.mark_changes(edit self, seat: Seat, before: Diet) {
 }
 
 // They go off one after another, at places spread along the palace.
-fn World.light_fireworks(edit self) {
+pub fn World.light_fireworks(edit self) {
   for rocket in 0..14 {
     at = vec2(F32((rocket * 5 + 6) % 13 - 6) * 11, F32(rocket % 3) * 6 - 63)
     begins = @time + F64(rocket) * 0.4

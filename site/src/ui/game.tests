@@ -4,8 +4,8 @@ import test_tabs { BrowserTab, css, open_blank_tab, wait }
 import ../garden/adult { Adult }
 import ../looking { open_undrawn_garden }
 import ../reading {
-  commissioned, counting_down, eighteen, first_wish, noble, numbers_in_book, read_book, saved_after,
-  standing_in,
+  starved, commissioned, counting_down, eighteen, first_wish, noble, numbers_in_book, read_book,
+  saved_after, standing_in,
 }
 
 with test_tabs
@@ -40,6 +40,16 @@ fn after_starting_again(saved: Str?) -> Text {
   emptied = other.stored(:local, "court") else panic("it saved nothing")
   other.close()
   emptied
+}
+
+test "a book that was saved before there were editions still opens" {
+  set_time_limit(5m)
+  tab = open_elsewhere(
+    `{"granted":0,"pleasing":1,"arrivals":1,"book":[{"number":1,"adult":{"name":"Fig","flock":3,"bands":["blue","blue","blue","blue"],"eaten":{"seed":210,"meat":216}},"counted_toward":"noble"}]}`
+  )
+  expect read_book(tab)
+    == ["1. Fig | blue, blue, blue, blue | Noble | No | 210 | 216 | five noble griffins"]
+  expect standing_in(tab) == "five noble griffins: 1, 0 granted"
 }
 
 // ## A tab that has missed some saves
@@ -195,6 +205,62 @@ test "starting again empties another tab's unsaved entries, though the saved boo
   for tab in [first, second] {
     expect read_book(tab) == entries_of_first_flock(5, "five noble griffins")
   }
+}
+
+test "what Start again has emptied stays away after a reload, even if the browser won't save" {
+  set_time_limit(5m)
+  tab = open_elsewhere(eighteen())
+  tab.set_storage_full(true)
+  start_again_in(tab)
+  expect read_book(tab) == []
+  tab.reload()
+  expect read_book(tab) == [] and standing_in(tab) == first_wish
+}
+
+test "two tabs with unsaved entries take turns to save them, when both hear of a third's" {
+  set_time_limit(10m)
+  tabs = [open_undrawn_garden(), open_undrawn_garden()]
+  for tab in tabs {
+    tab.set_storage_full(true)
+    tab.press("h")
+  }
+
+  wait(5s)
+  for tab in tabs {
+    tab.press("p")
+    tab.set_storage_full(false)
+  }
+
+  third = open_blank_tab()
+  third.store(:local, "court", saved_after([starved]))
+  var sizes = Set<Int>()
+  for _ in 0..10 {
+    wait(150ms)
+    sizes.add(court_in(third.stored(:local, "court")).arrivals)
+  }
+
+  // If both had saved at once, there would have been no book of six.
+  expect sizes == Set.of([1, 6, 11])
+  expected = with_entries(Court(), [starved] + first_arrivals() + first_arrivals())
+  for tab in tabs { expect_court(tab, expected) }
+}
+
+test "a wish that's granted as unsaved entries go in is celebrated there" {
+  set_time_limit(10m)
+
+  // Nobles don't suit the last commission, but they do suit the wish that follows it.
+  seven_granted = saved_after(List.filled(40, starved)).replace(`"granted":0`, `"granted":7`)
+  tab = open_undrawn_garden(seven_granted)
+  tab.set_storage_full(true)
+  tab.press("h")
+  wait(5s)
+  expect tab.count(css(".toast")) == 0
+
+  tab.set_storage_full(false)
+  tab.store(:local, "court", seven_granted.replace(`"granted":7`, `"granted":8`))
+  wait(1s)
+  expect tab.is_visible("The Queen is delighted. Now she wants five banded red, red, blue, blue.")
+  expect tab.count(css(".toast")) == 1 and tab.is_visible("9 granted")
 }
 
 // How a tab comes to find that the saved book has changed.
