@@ -28,3 +28,18 @@ test "the help opens at its title every time, and keys scroll it to its end" {
     }
   }
 }
+
+// The book is for choosing from, so it opens with the focus on its newest entry instead.
+test "each leaflet that's for reading opens at its title, on a screen of any shape" {
+  set_time_limit(10m)
+  tab = open_tab("/")
+  leaflet = each("Accounts", "How to play")
+  for width in [320, 568, 844, 1280] {
+    for height in [260, 320, 390, 568, 800] {
+      tab.resize(width, height)
+      tab.click(leaflet)
+      expect is_in_view(tab, css("dialog h2"))
+      tab.press("escape")
+    }
+  }
+}
