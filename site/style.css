@@ -51,7 +51,7 @@ b.seed { color: var(--seed); }
 b.meat { color: var(--meat-text); }
 dialog { width: 38rem; background: var(--night); border: 1px solid var(--trim); }
 dialog:has(.entries) { width: 54rem; }
-dialog h2 { margin-bottom: 1rem; color: var(--seed); }
+dialog h2 { margin-bottom: 1rem; color: var(--seed); outline: none; }
 dialog, dialog * { --background: var(--night); --card: var(--night); --popover: var(--night); }
 .toasts { --toasts-inset: auto auto 8.5rem 0.5rem; }
 :root:has(.entries) .toasts { --toasts-inset: 0.5rem 0.5rem auto auto; }

@@ -73,7 +73,7 @@ pub view Toolbar() {
     </Tool>
   </footer>
   if @shows_book {
-    <Leaflet title="The Queen's book" on.close={@shows_book = false}>
+    <Leaflet title="The Queen's book" opens_at_title={false} on.close={@shows_book = false}>
       <Book/>
       view buttons() { <StartAgain/> }
     </Leaflet>
@@ -89,9 +89,12 @@ pub view Toolbar() {
   }
 }
 
-view Leaflet(title: Str, children: view(), buttons: view(), on.close) {
+// A dialog scrolls to whatever has the focus, which is otherwise its first control.
+view Leaflet(title: Str, opens_at_title: Bool = true, children: view(), buttons: view(), on.close) {
   <dialog.Dialog aria-label={title} on.close={on.close()}>
-    <h2>{title}</h2>
+    <h2 tabindex={if opens_at_title { -1 } else { none }} autofocus={opens_at_title}>
+      {title}
+    </h2>
     children()
     <footer>
       buttons()<button class="primary" on.click={on.close()}>"Back to the garden"</button>
