@@ -1,4 +1,6 @@
+import shading { vec2 }
 import test_tabs { BrowserTab, becomes_true, css, open_tab }
+import ../looking { hue_at, open_garden, read_accounts, redraw, tap }
 
 with test_tabs
 
@@ -42,4 +44,53 @@ test "each leaflet that's for reading opens at its title, on a screen of any sha
       tab.press("escape")
     }
   }
+}
+
+// ## Held keys
+
+fn hold(tab: BrowserTab, key: Str, repeats: Int) {
+  tab.key_down(key)
+  for _ in 0..repeats { tab.key_repeat(key) }
+  tab.key_up(key)
+}
+
+test "a held S serves one dish, and sweeps none away" {
+  set_time_limit(10m)
+  tab = open_garden(is_paused: true)
+  tab.type("The kitchen's menu", "Nothing at all")
+  tab.click("Pie")
+  pies = [vec2(66, 36), vec2(66, -36)]
+  for at in pies[..] + pies { tap(tab, at) }
+
+  tab.click("Millet")
+  hold(tab, "s", 40)
+  redraw(tab)
+  expect read_accounts(tab)[..2] == [576, 288]
+  for at in pies { expect hue_at(tab, at - vec2(0, 0.4)) == :pale }
+
+  tab.press("s")
+  expect read_accounts(tab)[..2] == [864, 288]
+}
+
+test "a held P pauses, and a held H hurries, however many times it repeats" {
+  tab = open_tab("/")
+  for (key, button) in [("p", "Pause"), ("h", "Hurry")] {
+    for repeats in [1, 2] {
+      hold(tab, key, repeats)
+      expect tab.attribute(button, "aria-pressed") == "true"
+      tab.press(key)
+      expect tab.attribute(button, "aria-pressed") == "false"
+    }
+  }
+}
+
+test "a held U says once that the garden is full" {
+  set_time_limit(5m)
+  tab = open_tab("/")
+  tab.press("s")
+  tab.click("Clear")
+  for _ in 0..40 { tab.press("s") }
+  hold(tab, "u", 10)
+  expect tab.count(css(".toast")) == 1
+  expect tab.is_visible("The garden is full. Undo will work once there's room.")
 }
