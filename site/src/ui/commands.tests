@@ -1,6 +1,6 @@
 import shading { vec2 }
 import test_tabs { BrowserTab, becomes_true, css, open_tab }
-import ../looking { hue_at, open_garden, read_accounts, redraw, tap }
+import ../looking { garden, hue_at, open_garden, read_accounts, redraw, tap }
 
 with test_tabs
 
@@ -93,4 +93,57 @@ test "a held U says once that the garden is full" {
   hold(tab, "u", 10)
   expect tab.count(css(".toast")) == 1
   expect tab.is_visible("The garden is full. Undo will work once there's room.")
+}
+
+// The garden is full and has a Clear to undo, so that every key has something to show for itself.
+fn open_busy_garden() -> BrowserTab {
+  tab = open_tab("/")
+  tab.click("Pie")
+  tab.press("s")
+  tab.click("Clear")
+  for _ in 0..40 { tab.press("s") }
+  tab
+}
+
+// All that a key might have changed. This closes the tab.
+fn outcome_in(tab: BrowserTab) -> (Text, List<Int>) {
+  screen = tab.screen()
+  tab.press("escape")
+  outcome = (screen, read_accounts(tab))
+  tab.close()
+  outcome
+}
+
+// It takes the keys from the page's own list, so one that's added later has to act once too.
+test "holding a key is one press, except that A, D and N go on repeating" {
+  set_time_limit(10m)
+  key = each(commands.map(command => command.keys) + ["enter"])
+  is_repeating = key is "a" | "d" | "n"
+  focus = if key.size == 1 { each(garden(), "The kitchen's menu") } else { garden() }
+
+  pressed = open_busy_garden()
+  pressed.focus(focus)
+  for _ in 0..(if is_repeating { 4 } else { 1 }) { pressed.press(key) }
+  expected = outcome_in(pressed)
+
+  held = open_busy_garden()
+  held.focus(focus)
+  hold(held, key, 3)
+  expect outcome_in(held) == expected
+}
+
+test "a held arrow goes on moving the crosshair" {
+  set_time_limit(5m)
+  tab = open_tab("/")
+  tab.focus(garden())
+
+  // It starts near the foot of the view, where the camera would follow it.
+  for _ in 0..5 { tab.press("up") }
+  start = tab.bounding_box(css(".crosshair"))
+  for (key, opposite) in [("left", "right"), ("up", "down"), ("right", "left"), ("down", "up")] {
+    hold(tab, key, 3)
+    expect tab.bounding_box(css(".crosshair")) != start
+    for _ in 0..4 { tab.press(opposite) }
+    expect tab.bounding_box(css(".crosshair")) == start
+  }
 }
