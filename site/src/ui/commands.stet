@@ -40,8 +40,11 @@ var shows_help = false
 pub fn press(event: KeyEvent) {
   // Nothing on this page is typed in. A select counts as a text field, and would take these keys.
   key = KeyEvent { ..event, in_text_field: false }
-  if @listener.press(key, commands) is some(chosen) { perform(chosen) }
+  chosen = @listener.press(key, commands) else return
+  if not event.repeat or repeats_while_held(chosen) { perform(chosen) }
 }
+
+fn repeats_while_held(chosen: Action) -> Bool { chosen is :more_seed | :more_meat | :next_griffin }
 
 fn perform(chosen: Action) {
   match chosen {
