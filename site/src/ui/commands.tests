@@ -1,6 +1,6 @@
 import shading { vec2 }
-import test_tabs { BrowserTab, becomes_true, css, open_tab }
-import ../looking { garden, hue_at, open_garden, read_accounts, redraw, tap }
+import test_tabs { BrowserTab, becomes_true, css, open_tab, wait }
+import ../looking { open_undrawn_garden, garden, hue_at, open_garden, read_accounts, redraw, tap }
 
 with test_tabs
 
@@ -145,5 +145,38 @@ test "a held arrow goes on moving the crosshair" {
     expect tab.bounding_box(css(".crosshair")) != start
     for _ in 0..4 { tab.press(opposite) }
     expect tab.bounding_box(css(".crosshair")) == start
+  }
+}
+
+// ## Keys in a leaflet
+
+const leaflets: List<Text> = ["How to play", "The Queen's book", "Accounts"]
+
+fn pace_in(tab: BrowserTab) -> List<Bool> {
+  ["Pause", "Hurry"].map(
+    label => tab.attribute(css(".toolbar [aria-label={label}]"), "aria-pressed") == "true"
+  )
+}
+
+test "P pauses and resumes the garden from a leaflet, which stays open" {
+  set_time_limit(10m)
+  tab = open_undrawn_garden()
+  for leaflet in leaflets {
+    served = read_accounts(tab)[8..]
+    tab.click(leaflet)
+    tab.press("p")
+    stage = tab.texts(css("#bands"))
+    wait(5s)
+    expect tab.texts(css("dialog h2")) == [leaflet]
+    tab.click("Back to the garden")
+    expect pace_in(tab) == [true, false] and tab.texts(css("#bands")) == stage
+
+    tab.click(leaflet)
+    for key in ["s", "p"] { tab.press(key) }
+    tab.click("Back to the garden")
+    expect pace_in(tab) == [false, false] and read_accounts(tab)[8..] == served
+
+    wait(2s)
+    expect tab.texts(css("#bands")) != stage
   }
 }
