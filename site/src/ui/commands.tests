@@ -1,6 +1,7 @@
 import shading { vec2 }
-import test_tabs { BrowserTab, becomes_true, css, open_tab, wait }
-import ../looking { open_undrawn_garden, garden, hue_at, open_garden, read_accounts, redraw, tap }
+import test_tabs { BrowserTab, becomes_true, css, open_tab, role, wait }
+import ../looking { garden, hue_at, open_garden, open_undrawn_garden, read_accounts, redraw, tap }
+import ../reading { eighteen }
 
 with test_tabs
 
@@ -178,5 +179,56 @@ test "P pauses and resumes the garden from a leaflet, which stays open" {
 
     wait(2s)
     expect tab.texts(css("#bands")) != stage
+  }
+}
+
+// Tab goes round all of a leaflet's controls, and a click on its title leaves the focus on none.
+test "in a leaflet, wherever the focus is, P acts once for a press and no other key acts" {
+  set_time_limit(10m)
+  (leaflet, saved) = (each(leaflets), each(none, some(eighteen())))
+  tab = open_busy_garden()
+  tab.store(:local, "court", saved)
+  (screen, accounts) = (tab.screen(), read_accounts(tab))
+
+  tab.click(leaflet)
+  for step in 0..6 {
+    if step == 5 { tab.click(css("dialog h2")) } else if step > 0 { tab.press("tab") }
+    for command in commands {
+      if command.keys != "p" { tab.press(command.keys) }
+    }
+
+    expect pace_in(tab) == [false, false]
+    hold(tab, "p", 1)
+    expect pace_in(tab) == [true, false]
+    tab.press("p")
+    expect pace_in(tab) == [false, false] and tab.texts(css("dialog h2")) == [leaflet]
+  }
+
+  tab.press("escape")
+  expect read_accounts(tab) == accounts and tab.screen() == screen
+}
+
+test "P still works in the book when the entry that had the focus has gone" {
+  set_time_limit(5m)
+  tab = open_tab("/")
+  tab.store(:local, "court", eighteen())
+  tab.press("b")
+  expect tab.is_focused(role(:button, "18. Tansy"))
+  tab.store(:local, "court", none)
+  for key in ["p", "h"] { tab.press(key) }
+  expect pace_in(tab) == [true, false] and tab.is_visible("No griffin has reached the palace yet.")
+}
+
+test "opening and closing a leaflet leaves the pace as it was" {
+  tab = open_tab("/")
+  for key in ["p", "h", "h"] {
+    tab.press(key)
+    pace = pace_in(tab)
+    for leaflet in leaflets {
+      tab.click(leaflet)
+      expect pace_in(tab) == pace
+      tab.press("escape")
+      expect pace_in(tab) == pace
+    }
   }
 }
