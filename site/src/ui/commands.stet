@@ -1,4 +1,5 @@
 // What the keys and the toolbar do.
+import browser
 import icons { Icon }
 import widgets/dialog
 import widgets/shortcuts { Command }
@@ -39,9 +40,32 @@ var shows_help = false
 
 pub fn press(event: KeyEvent) {
   // Nothing on this page is typed in. A select counts as a text field, and would take these keys.
-  key = KeyEvent { ..event, in_text_field: false }
-  chosen = @listener.press(key, commands) else return
-  if not event.repeat or repeats_while_held(chosen) { perform(chosen) }
+  act_on(KeyEvent { ..event, in_text_field: false }, commands)
+}
+
+// The page's handler hears no keys while a leaflet is open, and one on the leaflet would miss them
+// when nothing has the focus. A dialog doesn't let keys out, so this hears them on their way in.
+fn listen_in_leaflet() {
+  document.on_keydown(event => press_in_leaflet(event), capture: true)
+}
+
+fn press_in_leaflet(event: KeyboardEvent) {
+  key = KeyEvent {
+    key: event.key,
+    code: event.code,
+    shift: event.shift_key,
+    ctrl: event.ctrl_key,
+    alt: event.alt_key,
+    meta: event.meta_key,
+    repeat: event.repeat,
+  }
+
+  act_on(key, commands.filter(command => command.id == :pause))
+}
+
+fn act_on(key: KeyEvent, available: [Command<Action>]) {
+  chosen = @listener.press(key, available) else return
+  if not key.repeat or repeats_while_held(chosen) { perform(chosen) }
 }
 
 fn repeats_while_held(chosen: Action) -> Bool { chosen is :more_seed | :more_meat | :next_griffin }
@@ -94,7 +118,7 @@ pub view Toolbar() {
 
 // A dialog scrolls to whatever has the focus, which is otherwise its first control.
 view Leaflet(title: Str, opens_at_title: Bool = true, children: view(), buttons: view(), on.close) {
-  <dialog.Dialog aria-label={title} on.close={on.close()}>
+  <dialog.Dialog aria-label={title} on.close={on.close()} on.mount={listen_in_leaflet()}>
     <h2 tabindex={if opens_at_title { -1 } else { none }} autofocus={opens_at_title}>
       {title}
     </h2>

@@ -32,7 +32,7 @@ test "the help opens at its title every time, and keys scroll it to its end" {
   }
 }
 
-// The book is for choosing from, so it opens with the focus on its newest entry instead.
+// The book is for choosing from, so it opens with the focus on its list instead.
 test "each leaflet that's for reading opens at its title, on a screen of any shape" {
   set_time_limit(10m)
   tab = open_tab("/")
@@ -213,7 +213,7 @@ test "P still works in the book when the entry that had the focus has gone" {
   tab = open_tab("/")
   tab.store(:local, "court", eighteen())
   tab.press("b")
-  expect tab.is_focused(role(:button, "18. Tansy"))
+  tab.focus(role(:button, "18. Tansy"))
   tab.store(:local, "court", none)
   for key in ["p", "h"] { tab.press(key) }
   expect pace_in(tab) == [true, false] and tab.is_visible("No griffin has reached the palace yet.")
