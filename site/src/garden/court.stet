@@ -84,13 +84,8 @@ pub fn Court.receive_all(edit self, adults: [Adult]) -> Bool {
   claim @follows(old self, adults)
   claim result == (@granted > old @granted)
 
-  spec before = self
   granted = @granted
-  for place, adult in adults {
-    invariant @follows(before, adults[..place])
-
-    _ = @receive(adult)
-  }
+  for adult in adults { _ = @receive(adult) }
 
   @granted > granted
 }
