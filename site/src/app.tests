@@ -6,8 +6,8 @@ import ./garden/layout
 import ./garden/ribbons { Stitch }
 import ./garden/world { World }
 import ./looking {
-  Hue, color_at, drag, garden, hue_at, hue_of, hurry_through, open_garden, pixel_of, point_at,
-  read_accounts, redraw, tap,
+  Hue, color_at, drag, garden, has_red_over_the_dome, hue_at, hue_of, hurry_through, open_garden,
+  pixel_of, point_at, read_accounts, redraw, tap,
 }
 
 with test_tabs
@@ -427,10 +427,6 @@ test "the first flock to leave grants the Queen's first wish, to fireworks" {
 
   // New eggs lie in its nest.
   expect hue_at(tab, vec2(-36.1, -24.8)) == :pale
-}
-
-fn has_red_over_the_dome(tab: BrowserTab) -> Bool {
-  List.filled_by(40, k => hue_at(tab, vec2(F32(k) * 0.2 - 4, -68))).has(:red)
 }
 
 test "a fledgling that's left hungry dreams of seed, and wakes when it's served" {

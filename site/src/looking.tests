@@ -1,5 +1,5 @@
 // Helpers for the tests that look at the picture.
-import shading { Vec2 }
+import shading { Vec2, vec2 }
 import test_tabs { BrowserTab, TestColor, css, open_blank_tab, wait }
 
 pub fn garden() -> Text { css("#garden") }
@@ -78,6 +78,11 @@ pub fn hue_of(color: TestColor) -> Hue {
 }
 
 pub fn hue_at(tab: BrowserTab, at: Vec2) -> Hue { hue_of(color_at(tab, at)) }
+
+// The first rocket of any fireworks is red, and its sparks cross this line as they spread.
+pub fn has_red_over_the_dome(tab: BrowserTab) -> Bool {
+  List.filled_by(40, k => hue_at(tab, vec2(F32(k) * 0.2 - 4, -68))).has(:red)
+}
 
 pub fn point_at(tab: BrowserTab, at: Vec2) {
   (x, y) = pixel_of(tab, at)

@@ -61,6 +61,19 @@ test "once 61 griffins have arrived, the book lists numbers 61 down to 2" {
   expect numbers_in_book(tab) == counting_down(61, 2)
 }
 
+test "the portrait stays with the chosen entry until that drops out, and is then the newest's" {
+  set_time_limit(5m)
+  tab = open_undrawn_garden(saved_after(List.filled(60, starved)))
+  tab.click("The Queen's book")
+  tab.click("6. Clove")
+  wait(20s)
+  expect tab.texts(css("figcaption")) == ["6. Clove"]
+
+  wait(40s)
+  newest = tab.texts(css(".row-link"))[0]
+  expect newest.starts_with("70. ") and tab.texts(css("figcaption")) == [newest]
+}
+
 test "with nonsense in what's saved, the page opens as on a first visit" {
   set_time_limit(5m)
   tab = open_tab("/")

@@ -47,6 +47,68 @@ test "each leaflet that's for reading opens at its title, on a screen of any sha
   }
 }
 
+test "on a phone, a notice keeps clear of the book's buttons, and goes back when it's closed" {
+  set_time_limit(5m)
+  tab = open_undrawn_garden()
+  tab.resize(375, 667)
+  tab.click("The Queen's book")
+  wait(18s)
+  over_book = tab.bounding_box(css(".toast"))
+  expect over_book.y < 20.0 and not over_book.overlaps(tab.bounding_box("Back to the garden"))
+
+  tab.click("Back to the garden")
+  over_garden = tab.bounding_box(css(".toast"))
+  expect over_garden.y > 667.0 / 2.0 and over_garden.x < 20.0
+}
+
+test "only a book that has entries is wider than the other leaflets, or moves the notices" {
+  set_time_limit(5m)
+  tab = open_busy_garden()
+  tab.resize(1280, 800)
+  for saved in [none, some(eighteen())] {
+    tab.store(:local, "court", saved)
+    for leaflet in leaflets {
+      tab.press("u")
+      tab.click(leaflet)
+      wait(500ms)
+      has_entries = leaflet == "The Queen's book" and saved is not none
+      expect tab.bounding_box(css("dialog")).width == (if has_entries { 864.0 } else { 608.0 })
+      expect (tab.bounding_box(css(".toasts")).x > 640.0) == has_entries
+      tab.press("escape")
+    }
+  }
+}
+
+// ## What the keys do
+
+test "A stops at millet, and P after H resumes at the ordinary pace" {
+  tab = open_tab("/")
+  for _ in 0..10 { tab.press("a") }
+  expect tab.texts(css(".tray [aria-pressed=true]")) == ["Millet"]
+  tab.press("d")
+  expect tab.texts(css(".tray [aria-pressed=true]")) == ["Seed cake"]
+
+  for key in ["h", "p", "p"] { tab.press(key) }
+  expect pace_in(tab) == [false, false]
+}
+
+test "a key with Ctrl or Alt does nothing, even in a leaflet, and nor does a right click" {
+  set_time_limit(5m)
+  tab = open_tab("/")
+  tab.click("Pause")
+  before = read_accounts(tab)
+  for key in ["ctrl+s", "alt+s"] { tab.press(key) }
+  tab.right_click(garden())
+  expect read_accounts(tab) == before
+
+  for key in ["ctrl+p", "alt+p"] {
+    tab.click("How to play")
+    tab.press(key)
+    tab.click("Back to the garden")
+    expect pace_in(tab) == [true, false]
+  }
+}
+
 // ## Held keys
 
 fn hold(tab: BrowserTab, key: Str, repeats: Int) {

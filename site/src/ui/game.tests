@@ -2,7 +2,7 @@
 import json
 import test_tabs { BrowserTab, css, open_blank_tab, wait }
 import ../garden/adult { Adult }
-import ../looking { open_undrawn_garden }
+import ../looking { has_red_over_the_dome, open_undrawn_garden, redraw }
 import ../reading {
   starved, commissioned, counting_down, eighteen, first_wish, noble, numbers_in_book, read_book,
   saved_after, standing_in,
@@ -245,22 +245,29 @@ test "two tabs with unsaved entries take turns to save them, when both hear of a
   for tab in tabs { expect_court(tab, expected) }
 }
 
-test "a wish that's granted as unsaved entries go in is celebrated there" {
-  set_time_limit(10m)
-
-  // Nobles don't suit the last commission, but they do suit the wish that follows it.
-  seven_granted = saved_after(List.filled(40, starved)).replace(`"granted":0`, `"granted":7`)
-  tab = open_undrawn_garden(seven_granted)
+test "clearing the site's data empties the book, unsaved entries and all" {
+  set_time_limit(5m)
+  tab = open_undrawn_garden(saved_after([noble, noble]))
   tab.set_storage_full(true)
-  tab.press("h")
-  wait(5s)
-  expect tab.count(css(".toast")) == 0
+  wait(20s)
+  tab.click("Pause")
+  expect numbers_in_book(tab) == counting_down(7, 1) and has_warning(tab)
 
   tab.set_storage_full(false)
-  tab.store(:local, "court", seven_granted.replace(`"granted":7`, `"granted":8`))
+  tab.store(:local, "court", none)
   wait(1s)
-  expect tab.is_visible("The Queen is delighted. Now she wants five banded red, red, blue, blue.")
-  expect tab.count(css(".toast")) == 1 and tab.is_visible("9 granted")
+  expect read_book(tab) == [] and standing_in(tab) == first_wish and not has_warning(tab)
+}
+
+test "a tab that's hidden and shown saves its unsaved entries, with no other tab open" {
+  set_time_limit(5m)
+  tab = open_with_five_unsaved()
+  tab.hide()
+  tab.show()
+  wait(1s)
+  expect not has_warning(tab)
+  tab.reload()
+  expect numbers_in_book(tab) == counting_down(5, 1) and tab.is_visible("1 granted")
 }
 
 // How a tab comes to find that the saved book has changed.
@@ -303,4 +310,56 @@ test "whatever was refused, each griffin is entered once, unless the player has 
       expect_court(tab, with_entries(expected, flock[2..]))
     }
   }
+}
+
+// ## Which tab celebrates
+
+// This looks for most of a second.
+fn has_fireworks(tab: BrowserTab) -> Bool {
+  tab.set_frame_rate(10)
+  for _ in 0..4 {
+    redraw(tab)
+    if has_red_over_the_dome(tab) { return true }
+  }
+
+  false
+}
+
+test "a wish that's granted as unsaved entries go in is celebrated there" {
+  set_time_limit(10m)
+
+  // Nobles don't suit the last commission, but they do suit the wish that follows it.
+  seven_granted = saved_after(List.filled(40, starved)).replace(`"granted":0`, `"granted":7`)
+  tab = open_undrawn_garden(seven_granted)
+  tab.set_storage_full(true)
+  wait(16500ms)
+  expect not has_fireworks(tab)
+  wait(2700ms)
+  expect tab.count(css(".toast")) == 0
+
+  tab.set_storage_full(false)
+  tab.store(:local, "court", seven_granted.replace(`"granted":7`, `"granted":8`))
+  expect has_fireworks(tab)
+  wait(1s)
+  expect tab.is_visible("The Queen is delighted. Now she wants five banded red, red, blue, blue.")
+  expect tab.count(css(".toast")) == 1 and tab.is_visible("9 granted")
+}
+
+test "a wish that another tab has granted shows here, with no fireworks and no notice" {
+  set_time_limit(10m)
+  tab = open_undrawn_garden()
+  tab.store(:local, "court", eighteen())
+  expect not has_fireworks(tab) and tab.count(css(".toast")) == 0
+  expect standing_in(tab) == "five banded red, red, blue, blue: 3, 1 granted"
+}
+
+// The first griffin of the flock arrives after 16 seconds, and the fifth before 17.
+test "a tab that has missed a save has fireworks by either count, and a notice by the saved one" {
+  set_time_limit(10m)
+  (known, missed, notices) = each((4, 5, 0), (0, 4, 1), (4, 4, 1))
+  tab = open_undrawn_garden(saved_after(List.filled(known, noble)))
+  tab.store(:local, "court", saved_after([starved] + List.filled(missed, noble)), is_heard: false)
+  wait(16s)
+  expect has_fireworks(tab) and tab.count(css(".toast")) == notices
+  expect tab.is_visible("1 granted")
 }
