@@ -40,13 +40,13 @@ spec fn Scribe.is_emptying(self) -> Bool {
   @emptied is some(emptied) and goes_back_to(@saved, emptied)
 }
 
-// Takes up the book that's saved now, and enters the griffins that have just arrived. Returns
-// whether this tab's griffins have granted a wish that it hadn't yet shown as granted.
-pub fn Scribe.update(edit self, saved: Court, arrived: [Adult]) -> Bool {
+// Takes up the book that's saved now, and does this tab's unsaved changes again on top of it.
+// Returns whether its griffins then grant a wish that it hadn't yet shown as granted.
+pub fn Scribe.catch_up(edit self, saved: Court) -> Bool {
   claim @saved == saved
 
   // An unsaved griffin is only dropped when its book has been emptied.
-  claim @unsaved == (if saved.continues(old @saved) { old @unsaved + arrived } else { arrived })
+  claim if saved.continues(old @saved) { @unsaved == old @unsaved } else { @unsaved.is_empty() }
 
   // And "Start again" stands for as long as the emptied book is found saved.
   claim if old @emptied is some(emptied) and goes_back_to(saved, emptied) {
@@ -57,21 +57,33 @@ pub fn Scribe.update(edit self, saved: Court, arrived: [Adult]) -> Bool {
 
   if not saved.continues(@saved) { @unsaved.clear() }
   if @emptied is some(emptied) and not goes_back_to(saved, emptied) { @emptied = none }
+  if saved == @saved { return false }
 
-  var has_granted = false
-  if saved != @saved {
-    var court = saved
-    if @emptied is some(emptied) {
-      court = Court(edition: @court.edition)
-      _ = court.receive_all(saved.entered_after(emptied.arrivals))
-    }
-
-    has_granted = court.receive_all(@unsaved) and court.granted > @court.granted
-    (@court, @saved) = (court, saved)
+  granted_before = @court.granted
+  @saved = saved
+  @court = if @emptied is some(emptied) {
+    empty_again(saved, emptied, @court.edition)
+  } else {
+    saved
   }
 
-  @unsaved.extend(arrived)
-  @court.receive_all(arrived) or has_granted
+  @court.receive_all(@unsaved) and @court.granted > granted_before
+}
+
+// Another tab has added to the emptied book, so this edition starts with just what it added.
+fn empty_again(saved: Court, emptied: Court, take edition: Text?) -> Court {
+  var court = Court(edition: edition)
+  _ = court.receive_all(saved.entered_after(emptied.arrivals))
+  court
+}
+
+// Enters a griffin that has just reached the palace. Returns whether that granted the wish.
+pub fn Scribe.enter(edit self, adult: Adult) -> Bool {
+  claim @court.has_entered(adult, old @court) and result == (@court.granted > old @court.granted)
+  claim @unsaved == old @unsaved + [adult] and @saved == old @saved and @emptied == old @emptied
+
+  @unsaved.push(adult)
+  @court.receive(adult)
 }
 
 pub fn Scribe.start_again(edit self, saved: Court, edition: Str) {
@@ -87,4 +99,13 @@ pub fn Scribe.note_saved(edit self) {
 
   @saved = @court
   @unsaved.clear()
+}
+
+// The browser wouldn't save the new edition, but has removed the old one. That leaves the blank
+// book of a first visit saved, so this is now the one that "Start again" has to replace.
+pub fn Scribe.note_removed(edit self) {
+  require @court.arrivals == 0 and @court.edition is not none
+  claim @court == old @court and @saved == Court() and @emptied == Court()
+
+  self = Scribe { court: @court, saved: Court(), emptied: Court() }
 }

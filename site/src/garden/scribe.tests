@@ -10,10 +10,10 @@ fn names_in(court: Court) -> List<Text> { court.book.map(entry => entry.adult.na
 
 test "an unsaved griffin counts toward the wish that stands when it goes in" {
   var scribe = Scribe(Court())
-  _ = scribe.update(Court(), [noble, starved, commissioned])
+  for adult in [noble, starved, commissioned] { _ = scribe.enter(adult) }
   expect scribe.court.book.map(entry => entry.counted_toward) == [:noble, none, :noble]
 
-  expect not scribe.update(court_after(List.filled(5, noble)), [])
+  expect not scribe.catch_up(court_after(List.filled(5, noble)))
   expect scribe.court.book[..3].map(entry => (entry.number, entry.counted_toward))
     == [(8, :red_red_blue_blue), (7, none), (6, none)]
   expect scribe.court.granted == 1 and scribe.court.pleasing == 1
@@ -21,19 +21,20 @@ test "an unsaved griffin counts toward the wish that stands when it goes in" {
 
 test "a wish that unsaved griffins grant is told of once, however often they go in again" {
   var scribe = Scribe(Court())
-  expect not scribe.update(Court(), [noble, noble])
-  expect not scribe.update(court_after([noble, noble]), [])
-  expect scribe.update(court_after([noble, noble, noble]), [])
-  expect not scribe.update(court_after([noble, noble, noble, noble]), [])
+  for _ in 0..2 { expect not scribe.enter(noble) }
+  expect not scribe.catch_up(court_after([noble, noble]))
+  expect scribe.catch_up(court_after([noble, noble, noble]))
+  expect not scribe.catch_up(court_after([noble, noble, noble, noble]))
 }
 
 test "unsaved griffins still count once they've dropped out of the last 60" {
   var scribe = Scribe(Court())
   for adult in List.filled(4, noble) + List.filled(70, starved) {
-    _ = scribe.update(Court(), [adult])
+    _ = scribe.catch_up(Court())
+    _ = scribe.enter(adult)
   }
 
-  expect scribe.update(court_after([noble]), [])
+  expect scribe.catch_up(court_after([noble]))
   expect scribe.court == court_after(List.filled(5, noble) + List.filled(70, starved))
 }
 
@@ -41,9 +42,18 @@ test "if another tab saves the old book just as it's emptied, only its new griff
   var scribe = Scribe(Court())
   scribe.start_again(court_after([starved, starved]), "second")
   scribe.note_saved()
-  _ = scribe.update(court_after([starved, starved, noble]), [])
+  _ = scribe.catch_up(court_after([starved, starved, noble]))
   expect names_in(scribe.court) == ["Fig"] and scribe.court.edition == "second"
   expect scribe.has_changes()
+}
+
+test "once the emptied book has been removed, a book that another tab begins is kept whole" {
+  var scribe = Scribe(Court())
+  scribe.start_again(court_after([starved, starved]), "second")
+  scribe.note_removed()
+  _ = scribe.enter(commissioned)
+  _ = scribe.catch_up(court_after([noble]))
+  expect names_in(scribe.court) == ["Fig", "Poppy"] and scribe.court.edition == "second"
 }
 
 type Tab = Int where 0 <= it < 3
@@ -67,12 +77,13 @@ test "three tabs keep one book, whichever of their saves are refused" (steps: Li
       }
       :arrive(tab, is_noble) => {
         adult = Adult { ..(if is_noble { noble } else { commissioned }), name: "{number}" }
-        _ = scribes[tab].update(stored, [adult])
+        _ = scribes[tab].catch_up(stored)
+        _ = scribes[tab].enter(adult)
         owed[tab].push(adult)
         tab
       }
       :look(tab) => {
-        _ = scribes[tab].update(stored, [])
+        _ = scribes[tab].catch_up(stored)
         tab
       }
       // What a refused one does to the saved book is up to the page, so game.tests has that.

@@ -61,7 +61,12 @@ fn read_saved() -> Court {
 // Griffins go in the newest saved book, which may be ahead of this tab's.
 fn update_court(arrived: [Adult]) {
   has_fireworks = @world.court.granted > @scribe.court.granted
-  if @scribe.update(read_saved(), arrived) {
+  var has_granted = @scribe.catch_up(read_saved())
+  for adult in arrived {
+    if @scribe.enter(adult) { has_granted = true }
+  }
+
+  if has_granted {
     @celebrations += 1
     if not has_fireworks { @world.light_fireworks() }
   }
@@ -71,6 +76,10 @@ fn update_court(arrived: [Adult]) {
 
 fn save(arrived: [Adult] = []) {
   update_court(arrived)
+  write()
+}
+
+fn write() {
   if not @scribe.has_changes() { return }
   @slot.set(@scribe.court)
   if not @slot.has_failed { @scribe.note_saved() }
@@ -104,12 +113,10 @@ action save_in_turn() {
 pub fn start_again() {
   @scribe.start_again(read_saved(), page.uuid())
   @world.replace_court(@scribe.court)
-  save()
+  write()
 
   // A browser that refuses the empty book may still let go of the old one.
-  if @slot.has_failed and Storage.set(:local, book_key, none) {
-    @scribe.start_again(Court(), page.uuid())
-  }
+  if @slot.has_failed and Storage.set(:local, book_key, none) { @scribe.note_removed() }
 }
 
 // ## Time
