@@ -17,6 +17,9 @@ pub data Adult { name: Text, flock: Lawn, bands: List<Band>, eaten: Food }
 
 pub Adult is Json
 
+// `time` is the garden's, in seconds.
+pub data Arrival { adult: Adult, time: F64 }
+
 pub fn Adult.diet(self) -> Diet { Diet { age: full_grown, eaten: @eaten } }
 
 pub fn Adult.is_plump(self) -> Bool {

@@ -1,6 +1,6 @@
 // The Queen's book, and how far the player has got with her wishes.
 import json { Json }
-import ./adult { Adult }
+import ./adult { Adult, Arrival }
 import ./wish { Wish, is_wanted }
 
 pub const griffins_per_wish = 5
@@ -77,6 +77,12 @@ pub spec fn Court.has_entered(self, adult: Adult, before: Court) -> Bool {
     and @book[0].counted_toward == (if is_counted { some(before.wish()) } else { none })
     and @pleased_in_all() == before.pleased_in_all() + (if is_counted { 1 } else { 0 })
     and every place in 1..@book.size { @book[place] == before.book[place - 1] }
+}
+
+// Which of these griffins would be the fifth to suit her present wish, and so grant it.
+pub fn Court.fifth_among(self, arrivals: [Arrival]) -> Arrival? {
+  suitable = arrivals.filter(arrival => @wish().is_suited_by(arrival.adult))
+  suitable.get(griffins_per_wish - 1 - @pleasing)
 }
 
 // Presents several in turn. Returns whether that granted a wish.

@@ -42,3 +42,27 @@ test "the book keeps the last 60 griffins" {
   expect court.book.map(entry => entry.number) == List.filled_by(60, place => 61 - place)
   expect court.book[0].adult == noble
 }
+
+test "the griffin that's picked out as the fifth is the one that goes on to grant the wish" (
+  earlier: List<Bool>,
+  arriving: List<Bool>,
+) {
+  var court = Court()
+  for is_noble in earlier {
+    _ = court.receive(if is_noble { noble } else { starved })
+  }
+
+  arrivals = List.filled_by(arriving.size, place => Arrival {
+    adult: if arriving[place] { noble } else { starved },
+    time: F64(place),
+  })
+
+  fifth = court.fifth_among(arrivals)
+  for arrival in arrivals {
+    if not court.receive(arrival.adult) { continue }
+    expect fifth == arrival
+    return
+  }
+
+  expect fifth is none
+}

@@ -4,8 +4,8 @@ import ../rules/banquet { Banquet, Seat, seat_count }
 import ../rules/diet { Diet }
 import ../rules/dish { Dish }
 import ../rules/food { Mixture }
+import ./adult { Arrival }
 import ./bursts { Burst }
-import ./court { Court }
 import ./grass
 import ./griffin { Griffin, egg_seconds, flock_size }
 import ./kitchen { Kitchen, Menu }
@@ -17,11 +17,13 @@ const seconds_between_flocks: F32 = 39
 const seconds_between_siblings: F32 = 0.22
 const head_start_seconds: F32 = 134
 
+// `arrivals` has the griffins that have reached the palace, in their order, until they're taken to
+// be entered in the book. The garden itself knows nothing of the Queen or her book.
 pub type World {
   pub readonly banquet: Banquet,
   pub readonly griffins: List<Griffin>,
   pub readonly kitchen: Kitchen,
-  pub readonly court: Court = Court(),
+  pub readonly arrivals: List<Arrival> = [],
   pub readonly ribbons: Ribbons = Ribbons(),
   pub readonly bursts: List<Burst> = [],
   pub readonly time: F64 = 0.0,
@@ -66,8 +68,9 @@ const longest_step: F32 = 0.05
 spec fn World.departures(self) -> Int { @griffins.sum(griffin => griffin.generation) }
 
 pub fn World.run(edit self, seconds: F32) {
-  // As many griffins are entered in the book as have left the garden.
-  claim @court.arrivals - old @court.arrivals == @departures() - old @departures()
+  // As many griffins reach the palace as have left the garden, and they queue behind the others.
+  claim @arrivals.size - old @arrivals.size == @departures() - old @departures()
+  claim every place, earlier in old @arrivals { @arrivals[place] == earlier }
 
   // Undo has no time limit, and gains no dish that's eaten up or that the kitchen clears.
   claim @banquet.swept == old @banquet.swept
@@ -82,7 +85,8 @@ pub fn World.run(edit self, seconds: F32) {
 pub fn World.age_of_dish(self, id: Int) -> F32 { @dish_ages.get(id) else 0 }
 
 fn World.step(edit self, seconds: F32) {
-  claim @court.arrivals - old @court.arrivals == @departures() - old @departures()
+  claim @arrivals.size - old @arrivals.size == @departures() - old @departures()
+  claim every place, earlier in old @arrivals { @arrivals[place] == earlier }
   claim @banquet.swept == old @banquet.swept
 
   @time += seconds
@@ -100,15 +104,15 @@ fn World.replace_with_egg(edit self, seat: Seat) {
   proved require @griffins[seat].doing is :leaving
   spec leaver = (old @griffins[seat]).as_adult(old @banquet.diets[seat].eaten)
 
-  // The Queen judges the griffin that left, and not the egg that follows it.
-  claim @court.has_entered(leaver, old @court)
+  // What reaches the palace is the griffin that left, and not the egg that follows it.
+  claim @arrivals == old @arrivals + [Arrival { adult: leaver, time: @time }]
   claim leaver.diet() == old @banquet.diets[seat] and leaver.bands.size == 4
   claim @departures() == old @departures() + 1
   claim identical(@banquet.dishes, old @banquet.dishes)
   claim @banquet.diets[seat] == Diet {} and @griffins[seat].doing == :in_egg
 
   adult = @griffins[seat].as_adult(@banquet.diets[seat].eaten)
-  if @court.receive(adult) { @light_fireworks() }
+  @arrivals.push(Arrival { adult, time: @time })
   @banquet.release(seat)
   @griffins[seat] = Griffin(seat, egg_seconds, generation: @griffins[seat].generation + 1)
 }
@@ -127,23 +131,24 @@ fn World.mark_changes(edit self, seat: Seat, before: Diet) {
   }
 }
 
+// ## The palace
+
+pub fn World.take_arrivals(edit self) -> List<Arrival> {
+  claim identical(result, old @arrivals) and identical(self, World { ..old self, arrivals: [] })
+
+  replace(edit @arrivals, [])
+}
+
 // They go off one after another, at places spread along the palace.
-pub fn World.light_fireworks(edit self) {
+pub fn World.light_fireworks(edit self, from: F64) {
   for rocket in 0..14 {
     at = vec2(F32((rocket * 5 + 6) % 13 - 6) * 11, F32(rocket % 3) * 6 - 63)
-    begins = @time + F64(rocket) * 0.4
+    begins = from + F64(rocket) * 0.4
     @bursts.push(Burst { kind: :firework, at, begins, seed: [0, 6, 3][rocket % 3] })
   }
 }
 
 // ## What the player can do
-
-// Takes up a book and a wish from elsewhere, or fresh ones, and leaves the garden alone.
-pub fn World.replace_court(edit self, take court: Court) {
-  claim identical(self, World { ..old self, court })
-
-  @court = court
-}
 
 pub fn World.serve(edit self, mixture: Mixture, at: Vec2) {
   spec before = old @banquet.dishes
@@ -203,7 +208,7 @@ pub fn World.undo_clear(edit self) -> Int {
       and every other in @banquet.swept { other.id != dish.id }
   }
 
-  // It turns no time back, for the griffins, the Queen or the kitchen, and serves nothing.
+  // It turns no time back, for the griffins, the palace or the kitchen, and serves nothing.
   claim identical(self, World { ..old self, banquet: @banquet })
   claim identical(@banquet.diets, before.diets)
   claim @banquet.served == before.served and @banquet.flown == before.flown

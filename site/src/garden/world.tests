@@ -2,6 +2,7 @@ import shading { vec2 }
 import ../rules/band { Band }
 import ../rules/diet { Diet }
 import ../rules/food { Food }
+import ./court { Court }
 import ./raising { Fare, both, millet, raise, venison }
 
 // Seat 0's nest is at (-39, -23.5), and its flock is the first to hatch.
@@ -9,6 +10,14 @@ fn world_with(dishes: [(Mixture, Vec2)]) -> World {
   var world = World(:closed)
   for (mixture, at) in dishes { world.serve(mixture, at) }
   world
+}
+
+// Presents the griffins that have reached the palace. Returns the one that sets off fireworks.
+fn present_arrivals(edit world: World, edit court: Court) -> ignorable Arrival? {
+  arrivals = world.take_arrivals()
+  fifth = court.fifth_among(arrivals)
+  _ = court.receive_all(arrivals.map(arrival => arrival.adult))
+  fifth
 }
 
 test "a whole flock commutes between two dishes, and then goes home to rest" {
@@ -65,11 +74,11 @@ test "a griffin that's never fed still has a spurt every twelve seconds, and ple
   }
 
   world.run(8)
-  expect world.griffins[0].generation == 1
-    and world.court.granted == 0
-    and world.court.pleasing == 0
-  expect world.court.book.size == 5
-  for entry in world.court.book {
+  var court = Court()
+  present_arrivals(edit world, edit court)
+  expect world.griffins[0].generation == 1 and court.granted == 0 and court.pleasing == 0
+  expect court.book.size == 5
+  for entry in court.book {
     expect entry.adult.bands == [:grey, :grey, :grey, :grey] and entry.counted_toward is none
     expect entry.adult.diet().build() == :stunted
   }
@@ -130,7 +139,7 @@ test "the ribbon to a mixture has that mixture's share of seed" {
 }
 
 // Raises the first flock by hand, from its next hatching until all five have reached the palace.
-fn present_a_flock(edit world: World, fares: [Fare]) {
+fn raise_next_flock(edit world: World, fares: [Fare]) {
   world.change_menu(:closed)
   while world.griffins[0].lived >= 0 { world.run(0.25) }
   world.run(-world.griffins[0].lived)
@@ -140,7 +149,7 @@ fn present_a_flock(edit world: World, fares: [Fare]) {
 
 test "each of the Queen's eight wishes is granted by the right menu, and not by a wrong one" {
   set_time_limit(2m)
-  var world = World(:closed)
+  var world = World(:closed), court = Court()
   menus: List<(Menu, Menu)> = [(:closed, :pure), (:pure, :stew), (:pure, :pilaf), (:pure, :pilaf)]
 
   // The second of each pair does as the commission's hint says.
@@ -155,54 +164,63 @@ test "each of the Queen's eight wishes is granted by the right menu, and not by 
     granted = round * 2
     world.change_menu(wrong)
     world.run(160)
-    expect world.court.granted == granted
+    present_arrivals(edit world, edit court)
+    expect court.granted == granted
 
     world.change_menu(right)
     for _ in 0..200 {
-      if world.court.granted == granted { world.run(1) }
+      if court.granted == granted { world.run(1) }
+      present_arrivals(edit world, edit court)
     }
 
-    expect world.court.granted == granted + 1
+    expect court.granted == granted + 1
 
-    present_a_flock(edit world, commissions[round].0)
-    expect world.court.granted == granted + 1 and world.court.pleasing == 0
+    raise_next_flock(edit world, commissions[round].0)
+    present_arrivals(edit world, edit court)
+    expect court.granted == granted + 1 and court.pleasing == 0
 
-    present_a_flock(edit world, commissions[round].1)
-    expect world.court.granted == granted + 2
-    expect world.bursts.any(burst => burst.kind == :firework)
+    raise_next_flock(edit world, commissions[round].1)
+    expect present_arrivals(edit world, edit court) is not none
+    expect court.granted == granted + 2
   }
 
-  expect world.court.granted == 8 and world.court.wish() == :noble
+  expect court.granted == 8 and court.wish() == :noble
 }
 
 test "a first visit's book is empty, and has the oldest flock twenty seconds later" {
-  var world = World.under_way()
-  expect world.court == Court()
+  var world = World.under_way(), court = Court()
+  expect world.arrivals.is_empty()
 
   world.run(20)
-  expect world.court.book.map(entry => "{entry.number} {entry.adult.name}")
+  present_arrivals(edit world, edit court)
+  expect court.book.map(entry => "{entry.number} {entry.adult.name}")
     == ["5 Quince", "4 Rufus", "3 Marigold", "2 Pippin", "1 Saffron"]
-  for entry in world.court.book {
+  for entry in court.book {
     expect entry.adult.bands == [:blue, :blue, :blue, :blue] and entry.counted_toward == :noble
     expect entry.adult.diet().build() == :noble
   }
 }
 
 test "a flock that has meat and then both foods grants the first commission as its fifth arrives" {
-  var world = World.under_way()
+  var world = World.under_way(), court = Court()
   world.run(17)
   world.change_menu(:closed)
   world.run(-world.griffins[0].lived)
   expect raise(edit world, [venison, venison, both, both])
     .all(eaten => eaten == "0/78, 0/150, 150/168, 216/216")
 
-  while world.court.pleasing < 4 and world.time < 200.0 { world.run(0.05) }
-  expect world.court.granted == 1 and world.bursts.all(burst => burst.kind != :firework)
+  present_arrivals(edit world, edit court)
+  while court.pleasing < 4 and world.time < 200.0 {
+    world.run(0.05)
+    expect present_arrivals(edit world, edit court) is none
+  }
+
+  expect court.granted == 1
 
   world.run(0.25)
-  expect world.court.granted == 2 and world.bursts.any(burst => burst.kind == :firework)
-  expect world.court.wish() == :haunched
-  for entry in world.court.book[..5] {
+  expect present_arrivals(edit world, edit court) is not none and court.granted == 2
+  expect court.wish() == :haunched
+  for entry in court.book[..5] {
     expect entry.adult.bands == [:red, :red, :blue, :blue]
     expect entry.counted_toward == :red_red_blue_blue
   }
@@ -212,8 +230,10 @@ test "a flock that has meat and then both foods grants the first commission as i
 test "every griffin that sets off is entered once, in turn, as it was" (menu: Menu, seed: u8) {
   set_time_limit(2m)
   var world = World(menu, seed), seen = Set<(Seat, Int)>(), left = List<(Text, List<Band>, Food)>()
+  var court = Court()
   for _ in 0..1340 {
     world.run(0.5)
+    present_arrivals(edit world, edit court)
     for seat, griffin in world.griffins {
       if griffin.doing != :leaving or seen.has((seat, griffin.generation)) { continue }
       seen.add((seat, griffin.generation))
@@ -221,9 +241,22 @@ test "every griffin that sets off is entered once, in turn, as it was" (menu: Me
     }
   }
 
-  expect world.court.arrivals == 70 and left.size == 70
-  expect world.court.book.map(entry => (entry.adult.name, entry.adult.bands, entry.adult.eaten))
+  expect court.arrivals == 70 and left.size == 70
+  expect court.book.map(entry => (entry.adult.name, entry.adult.bands, entry.adult.eaten))
     == left[10..].reversed()
+}
+
+test "each arrival has its own time, however long the run, and fireworks can be timed from it" {
+  var world = World.under_way()
+  world.run(17)
+  times = world.take_arrivals().map(arrival => arrival.time)
+  expect times.size == 5 and world.arrivals.is_empty()
+  for sibling, time in times { expect (time - 16.0 - F64(sibling) * 0.22).abs() < 0.06 }
+  expect world.bursts.all(burst => burst.kind != :firework)
+
+  world.light_fireworks(times[4])
+  rockets = world.bursts.filter(burst => burst.kind == :firework)
+  expect rockets.size == 14 and rockets[0].begins == times[4]
 }
 
 test "hatching throws up eggshell, a bite throws up its own crumbs, and both settle" {

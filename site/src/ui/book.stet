@@ -10,7 +10,7 @@ import ../art/spotlight
 import ../garden/adult { Adult }
 import ../garden/court { Entry, entries_kept }
 import ./bands { BandNames }
-import ./game
+import ./saving
 import ./stage
 
 data Row { number: Int, name: Text, build: Text, plump: Text, seed: Int, meat: Int, wish: Text }
@@ -40,7 +40,7 @@ fn row_of(entry: Entry) -> Row {
 
 pub view Book() {
   var chosen_number: Int? = none
-  live entries = game.world.court.book
+  live entries = saving.court.book
   live rows = @entries.map(row_of)
   live table =
     data_table.table(@rows, row => "{row.number}", columns, Query { page_size: entries_kept })
@@ -88,7 +88,7 @@ pub view Book() {
   } else {
     <p class="empty">"No griffin has reached the palace yet."</p>
   }
-  if game.is_unsaved {
+  if saving.is_unsaved {
     <p class="warning">
       "This browser wouldn't save the book, so a reload will lose the latest changes."
     </p>
@@ -109,7 +109,7 @@ action ask_to_start_again() {
     decline: "Keep it",
     is_destructive: true,
   )
-  if is_sure { game.start_again() }
+  if is_sure { saving.start_again() }
 }
 
 view Portrait(adult: Adult) {

@@ -9,6 +9,7 @@ import ../rules/growth
 import ./bands { BandNames }
 import ./chart { Chart }
 import ./game
+import ./saving
 
 pub var portrait: HTMLCanvasElement? = none
 
@@ -18,7 +19,7 @@ pub view Inspector() {
   live history = game.world.griffins[game.watched].history
   live worn = game.world.griffins[game.watched].bands
   live seconds_left = game.world.griffins[game.watched].seconds_left_in_stage()
-  live prospect = game.world.court.wish().prospect_of(@worn)
+  live prospect = saving.court.wish().prospect_of(@worn)
   live activity = describe_doing(game.world.griffins[game.watched].doing, @diet)
 
   <section id="inspector">

@@ -13,6 +13,7 @@ import ./game
 import ./inspector
 import ./labels { Labels }
 import ./pointer
+import ./saving
 
 var screen: HTMLCanvasElement? = none
 pub var has_gpu: Bool? = none
@@ -37,7 +38,8 @@ task play {
   var last_frame = await Window.next_frame()
   loop {
     now = await Window.next_frame()
-    game.advance((now - last_frame) / 1000.0)
+    arrivals = game.advance((now - last_frame) / 1000.0)
+    saving.receive(arrivals)
     last_frame = now
     graphics.resize_to_display(canvas)
     pointer.resize(vec2(F32(canvas.client_width), F32(canvas.client_height)))

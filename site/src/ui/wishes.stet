@@ -2,30 +2,30 @@
 import icons { Icon }
 import widgets/toasts
 import ../garden/court { griffins_per_wish }
-import ./game
-
-live standing = game.world.court
-live granted = @standing.granted
+import ./saving
 
 task congratulate {
-  restart on game.celebrations
+  restart on saving.celebrations
 
-  if game.celebrations > 0 {
-    toasts.show("The Queen is delighted. Now she wants {@standing.wish().wording}.", kind: :success)
+  if saving.celebrations > 0 {
+    toasts.show(
+      "The Queen is delighted. Now she wants {saving.court.wish().wording}.",
+      kind: :success,
+    )
   }
 }
 
 pub view Wishes() {
   <section id="wishes">
-    <p>"The Queen wants " <b>{@standing.wish().wording}</b> "."</p>
+    <p>"The Queen wants " <b>{saving.court.wish().wording}</b> "."</p>
     <div class="row">
       <progress
         aria-label="Griffins that have pleased her"
         max={griffins_per_wish}
-        value={@standing.pleasing}
+        value={saving.court.pleasing}
       ></progress>
-      <span><Icon name={icons.crown}/>"{@granted} granted"</span>
+      <span><Icon name={icons.crown}/>"{saving.court.granted} granted"</span>
     </div>
-    <p class="muted">{@standing.wish().hint}</p>
+    <p class="muted">{saving.court.wish().hint}</p>
   </section>
 }

@@ -2,6 +2,7 @@
 import json
 import test_tabs { BrowserTab, css, open_blank_tab, wait }
 import ../garden/adult { Adult }
+import ../garden/world { World }
 import ../looking { has_red_over_the_dome, open_undrawn_garden, redraw }
 import ../reading {
   starved, commissioned, counting_down, eighteen, first_wish, noble, numbers_in_book, read_book,
@@ -103,7 +104,7 @@ fn with_entries(take court: Court, adults: [Adult]) -> Court {
 fn first_arrivals() -> List<Adult> {
   var garden = World.under_way()
   garden.run(20)
-  garden.court.book.map(entry => entry.adult).reversed()
+  garden.arrivals.map(arrival => arrival.adult)
 }
 
 // The page shows this book and this progress, and has saved them.
