@@ -2,37 +2,9 @@
 import json
 import test_tabs { BrowserTab, css }
 import ./garden/adult { Adult }
-import ./garden/court { Court }
-import ./rules/food { Food }
+import ./garden/presenting { commissioned, court_after, noble, starved, stout }
 
-pub const noble = Adult {
-  name: "Fig",
-  flock: 3,
-  bands: [:blue, :blue, :blue, :blue],
-  eaten: Food { seed: 210, meat: 216 },
-}
-
-pub const stout = Adult {
-  name: "Tansy",
-  flock: 1,
-  bands: [:blue, :blue, :red, :red],
-  eaten: Food { seed: 130, meat: 260 },
-}
-
-pub const starved = Adult {
-  name: "Clove",
-  flock: 1,
-  bands: [:grey, :grey, :grey, :grey],
-  eaten: Food {},
-}
-
-pub const commissioned = Adult { ..noble, name: "Poppy", bands: [:red, :red, :blue, :blue] }
-
-pub fn saved_after(adults: [Adult]) -> Text {
-  var court = Court()
-  for adult in adults { _ = court.receive(adult) }
-  json.encode(court)
-}
+pub fn saved_after(adults: [Adult]) -> Text { json.encode(court_after(adults)) }
 
 // One wish is granted, three griffins count toward the commission, and there are 18 entries.
 pub fn eighteen() -> Text {

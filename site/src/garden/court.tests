@@ -1,18 +1,4 @@
-import ../rules/food { Food }
-
-const noble = Adult {
-  name: "Fig",
-  flock: 3,
-  bands: [:blue, :blue, :blue, :blue],
-  eaten: Food { seed: 216, meat: 216 },
-}
-
-const starved = Adult {
-  name: "Poppy",
-  flock: 3,
-  bands: [:grey, :grey, :grey, :grey],
-  eaten: Food {},
-}
+import ./presenting { court_after, noble, starved }
 
 test "the fifth griffin that suits her grants the wish, whatever came between" {
   var court = Court()
@@ -26,16 +12,14 @@ test "the fifth griffin that suits her grants the wish, whatever came between" {
 }
 
 test "each entry names the wish that it counted toward, and so does the one that granted it" {
-  var court = Court()
-  for adult in [noble, starved, noble, noble, noble, noble, noble] { _ = court.receive(adult) }
+  court = court_after([noble, starved, noble, noble, noble, noble, noble])
   expect court.book.map(entry => (entry.number, entry.counted_toward))
     == [(7, none), (6, :noble), (5, :noble), (4, :noble), (3, :noble), (2, none), (1, :noble)]
   expect court.book[5].adult == starved
 }
 
 test "the book keeps the last 60 griffins" {
-  var court = Court()
-  for _ in 0..60 { _ = court.receive(starved) }
+  var court = court_after(List.filled(60, starved))
   expect court.book.map(entry => entry.number) == List.filled_by(60, place => 60 - place)
 
   _ = court.receive(noble)
@@ -47,11 +31,7 @@ test "the griffin that's picked out as the fifth is the one that goes on to gran
   earlier: List<Bool>,
   arriving: List<Bool>,
 ) {
-  var court = Court()
-  for is_noble in earlier {
-    _ = court.receive(if is_noble { noble } else { starved })
-  }
-
+  var court = court_after(earlier.map(is_noble => if is_noble { noble } else { starved }))
   arrivals = List.filled_by(arriving.size, place => Arrival {
     adult: if arriving[place] { noble } else { starved },
     time: F64(place),

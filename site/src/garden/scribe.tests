@@ -1,10 +1,4 @@
-import ../reading { commissioned, noble, starved }
-
-fn court_after(adults: [Adult]) -> Court {
-  var court = Court()
-  for adult in adults { _ = court.receive(adult) }
-  court
-}
+import ./presenting { commissioned, court_after, noble, starved }
 
 fn names_in(court: Court) -> List<Text> { court.book.map(entry => entry.adult.name).reversed() }
 

@@ -3,6 +3,7 @@ import ../rules/band { Band }
 import ../rules/diet { Diet }
 import ../rules/food { Food }
 import ./court { Court }
+import ./presenting { present_arrivals }
 import ./raising { Fare, both, millet, raise, venison }
 
 // Seat 0's nest is at (-39, -23.5), and its flock is the first to hatch.
@@ -10,14 +11,6 @@ fn world_with(dishes: [(Mixture, Vec2)]) -> World {
   var world = World(:closed)
   for (mixture, at) in dishes { world.serve(mixture, at) }
   world
-}
-
-// Presents the griffins that have reached the palace. Returns the one that sets off fireworks.
-fn present_arrivals(edit world: World, edit court: Court) -> ignorable Arrival? {
-  arrivals = world.take_arrivals()
-  fifth = court.fifth_among(arrivals)
-  _ = court.receive_all(arrivals.map(arrival => arrival.adult))
-  fifth
 }
 
 test "a whole flock commutes between two dishes, and then goes home to rest" {

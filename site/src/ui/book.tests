@@ -3,10 +3,11 @@ import test_tabs {
   BoundingBox, BrowserTab, becomes_true, css, open_blank_tab, open_tab, role, wait,
 }
 import ../art/anatomy
+import ../garden/presenting { commissioned, noble, starved, stout }
 import ../looking { Hue, hue_of, open_undrawn_garden, redraw }
 import ../reading {
-  commissioned, counting_down, eighteen, entries_in, first_wish, noble, numbers_in_book, read_book,
-  saved_after, standing_in, starved, stout,
+  counting_down, eighteen, entries_in, first_wish, numbers_in_book, read_book, saved_after,
+  standing_in,
 }
 
 with test_tabs

@@ -2,11 +2,11 @@
 import json
 import test_tabs { BrowserTab, css, open_blank_tab, wait }
 import ../garden/adult { Adult }
+import ../garden/presenting { commissioned, court_after, noble, starved }
 import ../garden/world { World }
 import ../looking { has_red_over_the_dome, open_undrawn_garden, redraw }
 import ../reading {
-  starved, commissioned, counting_down, eighteen, first_wish, noble, numbers_in_book, read_book,
-  saved_after, standing_in,
+  counting_down, eighteen, first_wish, numbers_in_book, read_book, saved_after, standing_in,
 }
 
 with test_tabs
@@ -95,11 +95,6 @@ test "a tab that slept while another started again doesn't bring the book back" 
 
 fn court_in(saved: Str?) -> Court { json.decode<Court>(saved else return Court()) }
 
-fn with_entries(take court: Court, adults: [Adult]) -> Court {
-  for adult in adults { _ = court.receive(adult) }
-  court
-}
-
 // The first five to arrive in any garden, in their order.
 fn first_arrivals() -> List<Adult> {
   var garden = World.under_way()
@@ -130,7 +125,7 @@ table Change      | starts_again: Bool | entries: Int {
 
 fn after_change(change: Change, saved: Str?) -> Court {
   begun = if change.starts_again { court_in(after_starting_again(saved)) } else { court_in(saved) }
-  with_entries(begun, List.filled(change.entries, commissioned))
+  court_after(List.filled(change.entries, commissioned), from: begun)
 }
 
 test "whatever a tab has missed, its griffins go in after all that's saved, and change none of it" {
@@ -151,7 +146,7 @@ test "whatever a tab has missed, its griffins go in after all that's saved, and 
 
       tab.press("h")
       wait(5s)
-      expected = with_entries(newest, first_arrivals())
+      expected = court_after(first_arrivals(), from: newest)
       expect_court(tab, expected)
       expect tab.count(css(".toast")) == expected.granted - newest.granted
     }
@@ -242,7 +237,7 @@ test "two tabs with unsaved entries take turns to save them, when both hear of a
 
   // If both had saved at once, there would have been no book of six.
   expect sizes == Set.of([1, 6, 11])
-  expected = with_entries(Court(), [starved] + first_arrivals() + first_arrivals())
+  expected = court_after([starved] + first_arrivals() + first_arrivals())
   for tab in tabs { expect_court(tab, expected) }
 }
 
@@ -300,7 +295,12 @@ test "whatever was refused, each griffin is entered once, unless the player has 
       if news == :on_waking { tab.show() }
 
       others = List.filled(change.entries, commissioned)
-      expected = if change.starts_again { newest } else { with_entries(kept, others + flock[..2]) }
+      expected = if change.starts_again {
+        newest
+      } else {
+        court_after(others + flock[..2], from: kept)
+      }
+
       if news != :at_next_griffin {
         wait(1s)
         expect_court(tab, expected)
@@ -308,7 +308,7 @@ test "whatever was refused, each griffin is entered once, unless the player has 
 
       tab.press("p")
       wait(1s)
-      expect_court(tab, with_entries(expected, flock[2..]))
+      expect_court(tab, court_after(flock[2..], from: expected))
     }
   }
 }
