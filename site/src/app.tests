@@ -6,9 +6,11 @@ import ./garden/layout
 import ./garden/ribbons { Stitch }
 import ./garden/world { World }
 import ./looking {
-  Hue, color_at, drag, garden, has_red_over_the_dome, hue_at, hue_of, hurry_through, open_garden,
-  pixel_of, point_at, read_accounts, redraw, tap,
+  Hue, bands_in_portrait, color_at, drag, garden, has_red_over_the_dome, hue_at, hue_of,
+  hurry_through, open_garden, pixel_of, point_at, portrait_hue, redraw, tap,
 }
+import ./reading { Ledger, read_accounts, units }
+import ./rules/food { Food }
 
 with test_tabs
 
@@ -252,7 +254,7 @@ test "a tap does the same however far the griffins fly while it's held" {
 }
 
 // Who's watched and what has been served, after a tap in a fresh garden whose kitchen is shut.
-fn outcome_of_tap(tab: BrowserTab, at: Vec2, held: Duration) -> (Text, List<Int>) {
+fn outcome_of_tap(tab: BrowserTab, at: Vec2, held: Duration) -> (Text, Food) {
   tab.reload()
   tab.type("The kitchen's menu", "Nothing at all")
   wait(200ms)
@@ -261,7 +263,7 @@ fn outcome_of_tap(tab: BrowserTab, at: Vec2, held: Duration) -> (Text, List<Int>
   tab.press("p")
   wait(held)
   tab.pointer_up()
-  (watched_in(tab), read_accounts(tab)[8..])
+  (watched_in(tab), read_accounts(tab).served)
 }
 
 fn watched_in(tab: BrowserTab) -> Text { tab.texts(css("#inspector h2"))[0] }
@@ -300,14 +302,14 @@ test "a griffin's bands show in its portrait, and in the garden when it's zoomed
   tab = open_garden(is_paused: true)
   for _ in 0..4 { tab.click("Previous griffin") }
   tab.click("Zoom in")
-  redraw(tab)
+  tansy = Figure.in_seat(World.under_way(), 6)
+  expect bands_in_portrait(tab, tansy, css("#portrait")).map(hue => hue == :blue)
+    == [true, true, false, false]
 
   // Zooming doubles each place's distance from (0, -11).
-  tansy = Figure.in_seat(World.under_way(), 6)
   for stage, middle in anatomy.middles_of_bands(tansy) {
     in_garden = color_at(tab, (tansy.feet + middle * tansy.unit()) * 2 + vec2(0, 11))
-    in_portrait = portrait_hue(tab, middle * tansy.unit() / tansy.body.extent().pow(0.7))
-    expect (hue_of(in_garden) == :blue) == (stage < 2) and (in_portrait == :blue) == (stage < 2)
+    expect (hue_of(in_garden) == :blue) == (stage < 2)
   }
 }
 
@@ -329,13 +331,6 @@ test "a griffin that overeats is seen to grow a belly" {
 // How much red fur shows between the sitter's legs, in tenths of a unit.
 fn depth_of_belly(tab: BrowserTab) -> Int {
   List.filled_by(30, k => portrait_hue(tab, vec2(-0.1, F32(k) * 0.1 - 2))).count(hue => hue == :red)
-}
-
-// The sitter's feet are at the origin.
-fn portrait_hue(tab: BrowserTab, at: Vec2) -> Hue {
-  box = tab.bounding_box(css("#portrait"))
-  offset = (at + vec2(0.5, 5)).to_f64() * (box.height / 12.5)
-  hue_of(tab.color_at(css("#portrait"), box.width / 2.0 + offset.x, box.height / 2.0 + offset.y))
 }
 
 test "zooming in enlarges the pool, and dragging the ground moves it" {
@@ -448,14 +443,14 @@ test "the accounts add up, and a full dish of stew adds 96 seed and 192 meat to 
   before = read_accounts(tab)
   for key in ["a", "a", "s"] { tab.press(key) }
   after = read_accounts(tab)
-  expect List.filled_by(10, k => after[k] - before[k]) == [96, 192, 0, 0, 0, 0, 0, 0, 96, 192]
+  stew = units(96, 192)
+  expect after
+    == Ledger { ..before, in_dishes: before.in_dishes.plus(stew), served: before.served.plus(stew) }
 
   tab.click("Clear")
-  cleared = read_accounts(tab)
-  expect cleared[..2] == [0, 0] and cleared[6..8] == after[..2]
-  for food in 0..2 {
-    expect cleared[2 + food] + cleared[4 + food] + cleared[6 + food] == cleared[8 + food]
-  }
+  Ledger { in_dishes, in_griffins, flown, cleared, served } = read_accounts(tab)
+  expect in_dishes == units(0, 0) and cleared == after.in_dishes
+  expect in_griffins.plus(flown).plus(cleared) == served
 }
 
 test "keys pick a dish, change the watched griffin and open the help" {

@@ -1,6 +1,8 @@
-// Helpers for the tests that look at the picture.
+// Helpers for the tests that open the page, look at the picture and play in the garden.
 import shading { Vec2, vec2 }
-import test_tabs { BrowserTab, TestColor, css, open_blank_tab, wait }
+import test_tabs { BrowserTab, TestColor, css, open_blank_tab, open_tab, wait }
+import ./art/anatomy
+import ./art/figure { Figure }
 
 pub fn garden() -> Text { css("#garden") }
 
@@ -27,6 +29,15 @@ pub fn open_undrawn_garden(saved: Str? = none, has_touch: Bool = false) -> Brows
   tab.resize(1000, 620)
   if saved is not none { tab.store(:local, "court", saved) }
   tab.visit("/")
+  tab
+}
+
+// The garden is full and has a Clear to undo, so that every key has something to show for itself.
+pub fn open_busy_garden() -> BrowserTab {
+  tab = open_tab("/")
+  serve_near_watched(tab, "Pie", 1)
+  tab.click("Clear")
+  serve_near_watched(tab, "Pie", 40)
   tab
 }
 
@@ -79,6 +90,26 @@ pub fn hue_of(color: TestColor) -> Hue {
 
 pub fn hue_at(tab: BrowserTab, at: Vec2) -> Hue { hue_of(color_at(tab, at)) }
 
+// A portrait is 12.5 units high, and the sitter's feet are at the origin. This is worked out here,
+// and not asked of spotlight.stet, so that a slip there shows.
+pub fn portrait_hue(tab: BrowserTab, at: Vec2, canvas: Str = css("#portrait")) -> Hue {
+  box = tab.bounding_box(canvas)
+  offset = (at + vec2(0.5, 5)).to_f64() * (box.height / 12.5)
+  hue_of(tab.color_at(canvas, box.width / 2.0 + offset.x, box.height / 2.0 + offset.y))
+}
+
+// The hue at the middle of each of the sitter's four bands, or where it would be.
+pub fn bands_in_portrait(tab: BrowserTab, sitter: Figure, canvas: Str) -> List<Hue> {
+  redraw(tab)
+  anatomy.middles_of_bands(sitter).map(
+    middle => portrait_hue(
+      tab,
+      middle * sitter.unit() / sitter.body.extent().pow(0.7),
+      canvas: canvas,
+    )
+  )
+}
+
 // The first rocket of any fireworks is red, and its sparks cross this line as they spread.
 pub fn has_red_over_the_dome(tab: BrowserTab) -> Bool {
   List.filled_by(40, k => hue_at(tab, vec2(F32(k) * 0.2 - 4, -68))).has(:red)
@@ -89,10 +120,15 @@ pub fn point_at(tab: BrowserTab, at: Vec2) {
   tab.point_at(garden(), x, y)
 }
 
-pub fn tap(tab: BrowserTab, at: Vec2) {
+// Drawing is slow, so this taps without looking.
+pub fn tap_blind(tab: BrowserTab, at: Vec2) {
   point_at(tab, at)
   tab.pointer_down()
   tab.pointer_up()
+}
+
+pub fn tap(tab: BrowserTab, at: Vec2) {
+  tap_blind(tab, at)
   redraw(tab)
 }
 
@@ -104,10 +140,7 @@ pub fn drag(tab: BrowserTab, from: Vec2, to: Vec2) {
   redraw(tab)
 }
 
-// Each row's seed and then its meat.
-pub fn read_accounts(tab: BrowserTab) -> List<Int> {
-  tab.click("Accounts")
-  numbers = tab.texts(css("td")).filter_map(cell => cell.replace(",", "").to_int())
-  tab.click("Back to the garden")
-  numbers
+pub fn serve_near_watched(tab: BrowserTab, mixture: Str, count: Int) {
+  tab.click(mixture)
+  for _ in 0..count { tab.press("s") }
 }

@@ -1,8 +1,11 @@
-// Helpers for the tests that save a book, or read one from the page.
+// Helpers for the tests that save a book, or read the book or the accounts from the page.
 import json
 import test_tabs { BrowserTab, css }
 import ./garden/adult { Adult }
 import ./garden/presenting { commissioned, court_after, noble, starved, stout }
+import ./rules/food { Food }
+
+// ## The book
 
 pub fn saved_after(adults: [Adult]) -> Text { json.encode(court_after(adults)) }
 
@@ -38,4 +41,29 @@ pub fn numbers_in_book(tab: BrowserTab) -> List<Int> {
 
 pub fn counting_down(from: Int, to: Int) -> List<Int> {
   List.filled_by(from - to + 1, k => from - k)
+}
+
+// ## The accounts
+
+pub data Ledger { in_dishes: Food, in_griffins: Food, flown: Food, cleared: Food, served: Food }
+
+pub fn units(seed: Size, meat: Size) -> Food { Food { seed, meat } }
+
+pub fn read_accounts(tab: BrowserTab) -> Ledger {
+  tab.click("Accounts")
+  cells = tab.texts(css("td"))
+  tab.click("Back to the garden")
+  Ledger {
+    in_dishes: food_in_row("In dishes", cells),
+    in_griffins: food_in_row("In griffins", cells),
+    flown: food_in_row("Flown to the palace", cells),
+    cleared: food_in_row("Cleared away", cells),
+    served: food_in_row("Served in all", cells),
+  }
+}
+
+fn food_in_row(title: Str, cells: [Text]) -> Food {
+  row = cells.chunks(3).first_where(row => row[0] == title) else panic("a row is missing")
+  numbers = row[1..].map(cell => cell.replace(",", "").to_int() else panic("a cell isn't a number"))
+  units(numbers[0], numbers[1])
 }

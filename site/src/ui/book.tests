@@ -1,10 +1,8 @@
-import shading { vec2 }
 import test_tabs {
   BoundingBox, BrowserTab, becomes_true, css, open_blank_tab, open_tab, role, wait,
 }
-import ../art/anatomy
 import ../garden/presenting { commissioned, noble, starved, stout }
-import ../looking { Hue, hue_of, open_undrawn_garden, redraw }
+import ../looking { bands_in_portrait, open_undrawn_garden, serve_near_watched }
 import ../reading {
   counting_down, eighteen, entries_in, first_wish, numbers_in_book, read_book, saved_after,
   standing_in,
@@ -189,18 +187,6 @@ test "keys alone can open the book, choose an entry and start again" {
   expect tab.count(css("dialog")) == 0
 }
 
-// The hue at the middle of each band in the book's portrait, where the sitter's feet are at the
-// origin.
-fn bands_in_portrait(tab: BrowserTab, adult: Adult) -> List<Hue> {
-  redraw(tab)
-  (box, sitter) = (tab.bounding_box(css("#likeness")), Figure.of_adult(adult))
-  anatomy.middles_of_bands(sitter).map(middle => {
-    at = middle * sitter.unit() / sitter.body.extent().pow(0.7)
-    offset = (at + vec2(0.5, 5)).to_f64() * (box.height / 12.5)
-    hue_of(tab.color_at(css("#likeness"), box.width / 2.0 + offset.x, box.height / 2.0 + offset.y))
-  })
-}
-
 test "the book fits a phone, where a tap on an entry shows its portrait" {
   set_time_limit(5m)
   motley = Adult { ..noble, bands: [:gold, :grey, :red, :blue] }
@@ -208,10 +194,12 @@ test "the book fits a phone, where a tap on an entry shows its portrait" {
   tab.set_frame_rate(10)
   tab.resize(360, 640)
   tab.tap("The Queen's book")
-  expect bands_in_portrait(tab, stout) == [:blue, :blue, :red, :red]
+  expect bands_in_portrait(tab, Figure.of_adult(stout), css("#likeness"))
+    == [:blue, :blue, :red, :red]
 
   tab.tap(role(:button, "59. Fig"))
-  expect bands_in_portrait(tab, motley) == [:gold, :gray, :red, :blue]
+  expect bands_in_portrait(tab, Figure.of_adult(motley), css("#likeness"))
+    == [:gold, :gray, :red, :blue]
 
   wait(1s)
   tab.tap(role(:button, "1. Fig"))
@@ -222,11 +210,6 @@ test "the book fits a phone, where a tap on an entry shows its portrait" {
     box = tab.bounding_box(part)
     expect box.y >= 0.0 and box.y + box.height <= 640.0 and box.x + box.width <= 360.0
   }
-}
-
-fn serve_near_watched(tab: BrowserTab, mixture: Str, count: Int) {
-  tab.click(mixture)
-  for _ in 0..count { tab.press("s") }
 }
 
 // Saffron's seat passes to Caraway, which hatches after 22 seconds. The garden is hurried, so each

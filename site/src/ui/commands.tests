@@ -1,7 +1,9 @@
 import shading { vec2 }
 import test_tabs { BrowserTab, becomes_true, css, open_tab, role, wait }
-import ../looking { garden, hue_at, open_garden, open_undrawn_garden, read_accounts, redraw, tap }
-import ../reading { eighteen }
+import ../looking {
+  garden, hue_at, open_busy_garden, open_garden, open_undrawn_garden, redraw, tap,
+}
+import ../reading { Ledger, eighteen, read_accounts, units }
 
 with test_tabs
 
@@ -128,11 +130,11 @@ test "a held S serves one dish, and sweeps none away" {
   tab.click("Millet")
   hold(tab, "s", 40)
   redraw(tab)
-  expect read_accounts(tab)[..2] == [576, 288]
+  expect read_accounts(tab).in_dishes == units(576, 288)
   for at in pies { expect hue_at(tab, at - vec2(0, 0.4)) == :pale }
 
   tab.press("s")
-  expect read_accounts(tab)[..2] == [864, 288]
+  expect read_accounts(tab).in_dishes == units(864, 288)
 }
 
 test "a held P pauses, and a held H hurries, however many times it repeats" {
@@ -149,27 +151,14 @@ test "a held P pauses, and a held H hurries, however many times it repeats" {
 
 test "a held U says once that the garden is full" {
   set_time_limit(5m)
-  tab = open_tab("/")
-  tab.press("s")
-  tab.click("Clear")
-  for _ in 0..40 { tab.press("s") }
+  tab = open_busy_garden()
   hold(tab, "u", 10)
   expect tab.count(css(".toast")) == 1
   expect tab.is_visible("The garden is full. Undo will work once there's room.")
 }
 
-// The garden is full and has a Clear to undo, so that every key has something to show for itself.
-fn open_busy_garden() -> BrowserTab {
-  tab = open_tab("/")
-  tab.click("Pie")
-  tab.press("s")
-  tab.click("Clear")
-  for _ in 0..40 { tab.press("s") }
-  tab
-}
-
 // All that a key might have changed. This closes the tab.
-fn outcome_in(tab: BrowserTab) -> (Text, List<Int>) {
+fn outcome_in(tab: BrowserTab) -> (Text, Ledger) {
   screen = tab.screen()
   tab.press("escape")
   outcome = (screen, read_accounts(tab))
@@ -225,7 +214,7 @@ test "P pauses and resumes the garden from a leaflet, which stays open" {
   set_time_limit(10m)
   tab = open_undrawn_garden()
   for leaflet in leaflets {
-    served = read_accounts(tab)[8..]
+    served = read_accounts(tab).served
     tab.click(leaflet)
     tab.press("p")
     stage = tab.texts(css("#bands"))
@@ -237,7 +226,7 @@ test "P pauses and resumes the garden from a leaflet, which stays open" {
     tab.click(leaflet)
     for key in ["s", "p"] { tab.press(key) }
     tab.click("Back to the garden")
-    expect pace_in(tab) == [false, false] and read_accounts(tab)[8..] == served
+    expect pace_in(tab) == [false, false] and read_accounts(tab).served == served
 
     wait(2s)
     expect tab.texts(css("#bands")) != stage
