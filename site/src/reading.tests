@@ -1,4 +1,4 @@
-// Helpers for the tests that save a book, or read the book or the accounts from the page.
+// Helpers for the tests that save a book, or read what the page says.
 import json
 import test_tabs { BrowserTab, css }
 import ./garden/adult { Adult }
@@ -67,3 +67,7 @@ fn food_in_row(title: Str, cells: [Text]) -> Food {
   numbers = row[1..].map(cell => cell.replace(",", "").to_int() else panic("a cell isn't a number"))
   units(numbers[0], numbers[1])
 }
+
+// ## The panel and the toolbar
+
+pub fn watched_in(tab: BrowserTab) -> Text { tab.texts(css("#inspector h2"))[0] }
