@@ -71,3 +71,10 @@ fn food_in_row(title: Str, cells: [Text]) -> Food {
 // ## The panel and the toolbar
 
 pub fn watched_in(tab: BrowserTab) -> Text { tab.texts(css("#inspector h2"))[0] }
+
+// Whether the garden is paused, and whether it's hurried.
+pub fn pace_in(tab: BrowserTab) -> List<Bool> {
+  ["Pause", "Hurry"].map(
+    label => tab.attribute(css(".toolbar [aria-label={label}]"), "aria-pressed") == "true"
+  )
+}

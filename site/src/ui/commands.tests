@@ -1,9 +1,10 @@
 import shading { vec2 }
 import test_tabs { BrowserTab, becomes_true, css, open_tab, role, wait }
 import ../looking {
-  garden, hue_at, open_busy_garden, open_garden, open_undrawn_garden, redraw, tap,
+  garden, hue_at, open_busy_garden, open_garden, open_undrawn_garden, redraw, serve_near_watched,
+  tap,
 }
-import ../reading { Ledger, eighteen, read_accounts, units }
+import ../reading { Ledger, eighteen, pace_in, read_accounts, units, watched_in }
 
 with test_tabs
 
@@ -82,6 +83,79 @@ test "only a book that has entries is wider than the other leaflets, or moves th
 }
 
 // ## What the keys do
+
+test "keys pick a dish, change the watched griffin and open the help" {
+  tab = open_tab("/")
+  for key in ["d", "a", "a", "n"] { tab.press(key) }
+  expect tab.texts(css(".tray [aria-pressed=true]")) == ["Stew"]
+  expect tab.texts(css("#inspector h2")) == ["Juniper"]
+
+  tab.press("?")
+  expect tab.is_visible("Watch the next griffin")
+  for topic in [
+    "earns a band", "commissions", "Queen’s book", "bites are left", "strands", "Undo puts back",
+  ] {
+    expect tab.has_text(css("dialog"), topic)
+  }
+
+  tab.click("Back to the garden")
+  expect not tab.is_visible("Watch the next griffin")
+}
+
+test "keys pause and hurry, and the arrows go round the griffins both ways" {
+  tab = open_tab("/")
+  tab.press("p")
+  expect tab.attribute("Pause", "aria-pressed") == "true"
+  tab.press("h")
+  expect tab.attribute("Pause", "aria-pressed") == "false"
+  expect tab.attribute("Hurry", "aria-pressed") == "true"
+
+  for _ in 0..11 { tab.click("Previous griffin") }
+  expect tab.texts(css("#inspector h2")) == ["Fig"]
+  tab.click("Next griffin")
+  expect tab.texts(css("#inspector h2")) == ["Saffron"]
+}
+
+test "after ordering a menu, N watches the next griffin and leaves the menu" {
+  set_time_limit(5m)
+  tab = open_garden()
+  tab.type("The kitchen's menu", "Nothing but pie")
+  tab.focus("The kitchen's menu")
+  tab.press("n")
+  expect tab.is_visible("The cook serves only pie.") and watched_in(tab) == "Juniper"
+}
+
+// There are fewer than 24 controls, so Tab goes round them all, and any that's added later.
+test "the keys work whichever control has the focus, and none changes the menu" {
+  set_time_limit(5m)
+  tab = open_tab("/")
+  var has_met_the_menu = false
+  for _ in 0..24 {
+    tab.press("tab")
+    if tab.is_focused("The kitchen's menu") { has_met_the_menu = true }
+    for (key, lit) in [("a", "Sausage"), ("d", "Venison"), ("h", "Hurry"), ("p", "Pause")] {
+      tab.press(key)
+      expect tab.attribute(lit, "aria-pressed") == "true"
+    }
+
+    before = watched_in(tab)
+    tab.press("n")
+    expect watched_in(tab) != before and tab.value("The kitchen's menu") == "whim"
+  }
+
+  expect has_met_the_menu
+}
+
+test "the keys still work when Undo is disabled while it has the focus" {
+  set_time_limit(5m)
+  tab = open_undrawn_garden()
+  serve_near_watched(tab, "Pie", 1)
+  tab.click("Clear")
+  tab.click("Undo")
+  expect tab.is_disabled("Undo")
+  tab.press("p")
+  expect tab.attribute("Pause", "aria-pressed") == "true"
+}
 
 test "A stops at millet, and P after H resumes at the ordinary pace" {
   tab = open_tab("/")
@@ -203,12 +277,6 @@ test "a held arrow goes on moving the crosshair" {
 // ## Keys in a leaflet
 
 const leaflets: List<Text> = ["How to play", "The Queen's book", "Accounts"]
-
-fn pace_in(tab: BrowserTab) -> List<Bool> {
-  ["Pause", "Hurry"].map(
-    label => tab.attribute(css(".toolbar [aria-label={label}]"), "aria-pressed") == "true"
-  )
-}
 
 test "P pauses and resumes the garden from a leaflet, which stays open" {
   set_time_limit(10m)

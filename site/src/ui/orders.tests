@@ -102,17 +102,6 @@ test "the page says when the garden has no room for all that Undo would put back
   expect read_accounts(tab).in_dishes == units(0, 11520) and tab.is_enabled("Undo")
 }
 
-test "the keys still work when Undo is disabled while it has the focus" {
-  set_time_limit(5m)
-  tab = open_undrawn_garden()
-  serve_near_watched(tab, "Pie", 1)
-  tab.click("Clear")
-  tab.click("Undo")
-  expect tab.is_disabled("Undo")
-  tab.press("p")
-  expect tab.attribute("Pause", "aria-pressed") == "true"
-}
-
 fn label_at(tab: BrowserTab, at: Vec2) -> List<Text> {
   point_at(tab, at)
   tab.texts(css(".dish-label > div:first-child"))
