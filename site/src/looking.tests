@@ -1,6 +1,6 @@
 // Helpers for the tests that open the page, look at the picture and play in the garden.
 import shading { Vec2, vec2 }
-import test_tabs { BrowserTab, TestColor, css, open_blank_tab, open_tab, wait }
+import test_tabs { BoundingBox, BrowserTab, TestColor, css, open_blank_tab, open_tab, wait }
 import ./art/anatomy
 import ./art/figure { Figure }
 
@@ -64,6 +64,13 @@ pub fn pixel_of(tab: BrowserTab, at: Vec2) -> (F64, F64) {
   box = tab.bounding_box(garden())
   scale = min(box.width / 166.0, box.height / 126.0)
   (box.width / 2.0 + F64(at.x) * scale, box.height / 2.0 + F64(at.y + 11) * scale)
+}
+
+pub fn is_within(inner: BoundingBox, outer: BoundingBox) -> Bool {
+  outer.x <= inner.x
+    and inner.x + inner.width <= outer.x + outer.width
+    and outer.y <= inner.y
+    and inner.y + inner.height <= outer.y + outer.height
 }
 
 pub fn color_at(tab: BrowserTab, at: Vec2) -> TestColor {

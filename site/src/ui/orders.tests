@@ -8,6 +8,19 @@ import ../reading { Ledger, read_accounts, units }
 
 with test_tabs
 
+// ## The kitchen's menu
+
+test "the kitchen says what it's serving" {
+  tab = open_tab("/")
+  expect tab.is_visible("The cook serves millet and venison.")
+  tab.type("The kitchen's menu", "Nothing but stew")
+  expect tab.is_visible("The cook serves only stew.")
+  tab.type("The kitchen's menu", "Nothing at all")
+  expect tab.is_visible("The kitchen is shut. It's up to you.")
+}
+
+// ## Clear and Undo
+
 // It's paused, with the kitchen shut and no dishes. The kitchen's 426/498 have been cleared away.
 fn open_bare_garden() -> BrowserTab {
   tab = open_tab("/")

@@ -1,12 +1,12 @@
 // Saving the book, and sharing it between tabs.
-import json
-import test_tabs { BrowserTab, css, open_blank_tab, wait }
+import test_tabs { BrowserTab, css, open_blank_tab, open_tab, wait }
 import ../garden/adult { Adult }
 import ../garden/presenting { commissioned, court_after, noble, starved }
 import ../garden/world { World }
 import ../looking { has_red_over_the_dome, open_undrawn_garden, redraw }
 import ../reading {
-  counting_down, eighteen, first_wish, numbers_in_book, read_book, saved_after, standing_in,
+  counting_down, eighteen, entries_in, first_wish, numbers_in_book, read_book, saved_after,
+  standing_in,
 }
 
 with test_tabs
@@ -43,6 +43,35 @@ fn after_starting_again(saved: Str?) -> Text {
   emptied
 }
 
+// ## Opening a saved book
+
+test "a reload keeps the book and the Queen's progress, and doesn't congratulate anyone" {
+  set_time_limit(5m)
+  tab = open_undrawn_garden(eighteen())
+  wait(1s)
+  expect standing_in(tab) == "five banded red, red, blue, blue: 3, 1 granted"
+  expect tab.count(css(".toast")) == 0
+
+  entries = read_book(tab)
+  expect [entries[0], entries[1], entries[4], entries[17]] == [
+    "18. Tansy | blue, blue, red, red | All haunches | Yes | 130 | 260 | no wish",
+    "17. Poppy | red, red, blue, blue | Noble | No | 210 | 216 | five banded red, red, blue, blue",
+    "14. Clove | grey, grey, grey, grey | Stunted | No | 0 | 0 | no wish",
+    "1. Fig | blue, blue, blue, blue | Noble | No | 210 | 216 | five noble griffins",
+  ]
+
+  wait(19s)
+  played = read_book(tab)
+  expect played[5..] == entries
+  expect played[4] == "19. Saffron | blue, blue, blue, blue | Noble | No | 216 | 216 | no wish"
+
+  // The garden starts afresh, so Sorrel is a cub again.
+  expect tab.is_visible("A fledgling needs 30 seed to 6 meat.")
+  tab.reload()
+  expect read_book(tab) == played and tab.is_visible("A cub needs 12 seed to 24 meat.")
+  expect standing_in(tab) == "five banded red, red, blue, blue: 3, 1 granted"
+}
+
 test "a book that was saved before there were editions still opens" {
   set_time_limit(5m)
   tab = open_elsewhere(
@@ -51,6 +80,80 @@ test "a book that was saved before there were editions still opens" {
   expect read_book(tab)
     == ["1. Fig | blue, blue, blue, blue | Noble | No | 210 | 216 | five noble griffins"]
   expect standing_in(tab) == "five noble griffins: 1, 0 granted"
+}
+
+test "with nonsense in what's saved, the page opens as on a first visit" {
+  set_time_limit(5m)
+  tab = open_tab("/")
+  good = eighteen()
+  nonsense = [
+    "",
+    "pie",
+    "null",
+    "[1, 2]",
+    `{"granted": 3}`,
+    good[..good.size - 9],
+    good.replace(`"pleasing":3`, `"pleasing":5`),
+    good.replace(`"granted":1`, `"granted":-1`),
+    good.replace(`"granted":1`, `"granted":9`),
+    good.replace(`"arrivals":18`, `"arrivals":19`),
+    good.replace(`"number":7`, `"number":8`),
+    good.replace(`"flock":3`, `"flock":4`),
+    good.replace(`"grey","grey"]`, `"grey"]`),
+    good.replace(`"grey"`, `"green"`),
+    good.replace(`"meat":260`, `"meat":9007199254740990`),
+  ]
+
+  for text in nonsense {
+    tab.store(:local, "court", text)
+    tab.reload()
+    expect standing_in(tab) == first_wish and read_book(tab) == []
+  }
+}
+
+// ## Two tabs, and starting again
+
+// Their flocks arrive together, or by turns.
+test "two tabs share one book, and only the one that grants a wish celebrates it" {
+  set_time_limit(5m)
+  first = open_undrawn_garden()
+  wait(each(0ms, 625ms))
+  second = open_undrawn_garden()
+  wait(19s)
+  expect [first, second].count(tab => tab.count(css(".toast")) > 0) == 1
+  for tab in [first, second] {
+    expect numbers_in_book(tab) == counting_down(10, 1)
+    expect standing_in(tab) == "five banded red, red, blue, blue: 0, 1 granted"
+  }
+}
+
+test "starting again asks first, empties the book for good, and leaves the garden alone" {
+  set_time_limit(5m)
+  (tab, other) = (open_undrawn_garden(eighteen()), open_undrawn_garden())
+  wait(1s)
+  tab.click("Pause")
+  (entries, watched) = (read_book(tab), tab.texts(css("#inspector")))
+  tab.click("The Queen's book")
+  tab.click("Start again")
+  tab.click("Keep it")
+  tab.click("Start again")
+  tab.press("escape")
+  expect entries_in(tab) == entries and tab.stored(:local, "court") == eighteen()
+
+  tab.click("Start again")
+  tab.click("Empty the book")
+  expect tab.is_visible("No griffin has reached the palace yet.")
+  tab.click("Back to the garden")
+  expect standing_in(tab) == first_wish and tab.count(css(".toast")) == 0
+  expect tab.texts(css("#inspector"))
+    == [watched[0].replace(" It can no longer suit the commission.", "")]
+  expect tab.is_visible("Bands: blue")
+
+  wait(250ms)
+  expect standing_in(other) == first_wish and read_book(other) == []
+
+  tab.reload()
+  expect standing_in(tab) == first_wish and read_book(tab) == []
 }
 
 // ## A tab that has missed some saves
@@ -171,6 +274,25 @@ fn open_with_five_unsaved() -> BrowserTab {
   expect numbers_in_book(tab) == counting_down(5, 1) and has_warning(tab)
   tab.set_storage_full(false)
   tab
+}
+
+test "play goes on if the browser refuses to save, and the book says so" {
+  set_time_limit(5m)
+  tab = open_undrawn_garden(saved_after([starved]))
+  tab.set_storage_full(true)
+  wait(20s)
+  tab.hide()
+  tab.show()
+  expect standing_in(tab) == "five banded red, red, blue, blue: 0, 1 granted"
+  tab.click("The Queen's book")
+  expect entries_in(tab).size == 6 and tab.has_text(css("dialog"), "wouldn't save")
+
+  // The next save that works has all of it.
+  tab.set_storage_full(false)
+  wait(40s)
+  expect not tab.has_text(css("dialog"), "wouldn't save")
+  tab.reload()
+  expect numbers_in_book(tab) == counting_down(11, 1)
 }
 
 test "entries that couldn't be saved go in after those that another tab saves" {
