@@ -1,5 +1,5 @@
-// Helpers for the tests that raise the first flock by hand.
-import shading { vec2 }
+// Helpers for the tests that feed the first flock by hand.
+import shading { Vec2, vec2 }
 import ../rules/food { Mixture }
 import ./world { World }
 
@@ -10,6 +10,13 @@ pub const nothing: Fare = []
 pub const millet: Fare = [:millet]
 pub const venison: Fare = [:venison]
 pub const both: Fare = [:millet, :venison]
+
+// Seat 0's nest is at (-39, -23.5), and its flock is the first to hatch.
+pub fn world_with(dishes: [(Mixture, Vec2)]) -> World {
+  var world = World(:closed)
+  for (mixture, at) in dishes { world.serve(mixture, at) }
+  world
+}
 
 // Keeps a dish of each mixture at the far end of the first lawn, and no other dish.
 pub fn feed(edit world: World, fare: Fare, seconds: Int) {
@@ -40,4 +47,13 @@ pub fn raise(edit world: World, fares: [Fare]) -> List<Text> {
 
   feed(edit world, nothing, 2)
   eaten.map(stages => stages.join(", "))
+}
+
+// Raises the first flock by hand, from its next hatching until all five have reached the palace.
+pub fn raise_next_flock(edit world: World, fares: [Fare]) {
+  world.change_menu(:closed)
+  while world.griffins[0].lived >= 0 { world.run(0.25) }
+  world.run(-world.griffins[0].lived)
+  _ = raise(edit world, fares)
+  world.run(6)
 }
