@@ -50,11 +50,13 @@ h2 { font-size: 17px; }
 b.seed { color: var(--seed); }
 b.meat { color: var(--meat-text); }
 dialog { width: 38rem; background: var(--night); border: 1px solid var(--trim); }
-dialog:has(.entries) { width: 54rem; }
+dialog.with-entries { width: 54rem; }
 dialog h2 { margin-bottom: 1rem; color: var(--seed); outline: none; }
 dialog, dialog * { --background: var(--night); --card: var(--night); --popover: var(--night); }
 .toasts { --toasts-inset: auto auto 8.5rem 0.5rem; }
-:root:has(.entries) .toasts { --toasts-inset: 0.5rem 0.5rem auto auto; }
+
+/* In its usual place a notice would cover the book's entries, and lower down its buttons. */
+.toasts.over-entries { --toasts-inset: 0.5rem 0.5rem auto auto; }
 
 /* A touch screen has larger words and buttons, so its panel is wider and more closely set. */
 @media (pointer: coarse) and (width > 760px) {
@@ -66,5 +68,5 @@ dialog, dialog * { --background: var(--night); --card: var(--night); --popover: 
 @media (max-width: 760px) {
   main { grid-template: "garden" 60dvh "tray" auto "side" 1fr / minmax(0, 1fr); height: auto; min-height: 100dvh; }
   aside { border: 0; }
-  dialog:has(.entries) { padding-inline: 16px; }
+  dialog.with-entries { padding-inline: 16px; }
 }

@@ -4,6 +4,7 @@ import widgets/toasts
 import widgets/tooltips
 import ./ui/commands { Toolbar }
 import ./ui/inspector { Inspector }
+import ./ui/leaflets
 import ./ui/orders { Orders }
 import ./ui/stage { Stage }
 import ./ui/tray { Tray }
@@ -30,7 +31,7 @@ view Page() {
       <Inspector/>
     </aside>
     <dialog.ConfirmDialog/>
-    <toasts.ToastList/>
+    <toasts.ToastList class.over-entries={leaflets.shows_entries}/>
     <tooltips.Tooltips/>
   </main>
 }

@@ -1,24 +1,10 @@
 // What the keys and the toolbar do.
-import browser
 import icons { Icon }
-import widgets/dialog
 import widgets/shortcuts { Command }
-import ./accounts { Accounts }
-import ./book { Book, StartAgain }
 import ./game
-import ./help { Help }
+import ./leaflets { Leaflet, OpenLeaflet }
 
-type Action =
-  | more_seed
-  | more_meat
-  | serve
-  | undo
-  | next_griffin
-  | pause
-  | hurry
-  | book
-  | accounts
-  | help
+type Action = more_seed | more_meat | serve | undo | next_griffin | pause | hurry | open(Leaflet)
 
 const commands: List<Command<Action>> = [
   Command { id: :more_seed, label: "Pick a dish with more seed", keys: "a" },
@@ -28,38 +14,19 @@ const commands: List<Command<Action>> = [
   Command { id: :next_griffin, label: "Watch the next griffin", keys: "n" },
   Command { id: :pause, label: "Pause", keys: "p" },
   Command { id: :hurry, label: "Hurry", keys: "h" },
-  Command { id: :book, label: "The Queen's book", keys: "b" },
-  Command { id: :accounts, label: "Accounts", keys: "c" },
-  Command { id: :help, label: "How to play", keys: "?" },
+  Command { id: :open(:book), label: Leaflet.book.title, keys: "b" },
+  Command { id: :open(:accounts), label: Leaflet.accounts.title, keys: "c" },
+  Command { id: :open(:help), label: Leaflet.help.title, keys: "?" },
 ]
 
 var listener = shortcuts.Listener()
-var shows_book = false
-var shows_accounts = false
-var shows_help = false
 
 pub fn press(event: KeyEvent) {
   // Nothing on this page is typed in. A select counts as a text field, and would take these keys.
   act_on(KeyEvent { ..event, in_text_field: false }, commands)
 }
 
-// The page's handler hears no keys while a leaflet is open, and one on the leaflet would miss them
-// when nothing has the focus. A dialog doesn't let keys out, so this hears them on their way in.
-fn listen_in_leaflet() {
-  document.on_keydown(event => press_in_leaflet(event), capture: true)
-}
-
-fn press_in_leaflet(event: KeyboardEvent) {
-  key = KeyEvent {
-    key: event.key,
-    code: event.code,
-    shift: event.shift_key,
-    ctrl: event.ctrl_key,
-    alt: event.alt_key,
-    meta: event.meta_key,
-    repeat: event.repeat,
-  }
-
+fn press_in_leaflet(key: KeyEvent) {
   act_on(key, commands.filter(command => command.id == :pause))
 }
 
@@ -79,9 +46,7 @@ fn perform(chosen: Action) {
     :next_griffin => game.watch_next(1)
     :pause => game.toggle_pace(:paused)
     :hurry => game.toggle_pace(:hurried)
-    :book => @shows_book = true
-    :accounts => @shows_accounts = true
-    :help => @shows_help = true
+    :open(leaflet) => leaflets.open(leaflet)
   }
 }
 
@@ -93,40 +58,19 @@ pub view Toolbar() {
     <Tool label="Hurry" aria-pressed={game.pace == :hurried} on.click={perform(:hurry)}>
       <Icon name={icons.fast_forward}/>
     </Tool>
-    <Tool label="The Queen's book" on.click={perform(:book)}><Icon name={icons.book_open}/></Tool>
-    <Tool label="Accounts" on.click={perform(:accounts)}><Icon name={icons.scale}/></Tool>
-    <Tool label="How to play" on.click={perform(:help)}>
+    <Tool label={Leaflet.book.title} on.click={leaflets.open(:book)}>
+      <Icon name={icons.book_open}/>
+    </Tool>
+    <Tool label={Leaflet.accounts.title} on.click={leaflets.open(:accounts)}>
+      <Icon name={icons.scale}/>
+    </Tool>
+    <Tool label={Leaflet.help.title} on.click={leaflets.open(:help)}>
       <Icon name={icons.circle_question_mark}/>
     </Tool>
   </footer>
-  if @shows_book {
-    <Leaflet title="The Queen's book" opens_at_title={false} on.close={@shows_book = false}>
-      <Book/>
-      view buttons() { <StartAgain/> }
-    </Leaflet>
-  }
-  if @shows_accounts {
-    <Leaflet title="Accounts" on.close={@shows_accounts = false}><Accounts/></Leaflet>
-  }
-  if @shows_help {
-    <Leaflet title="How to play" on.close={@shows_help = false}>
-      <Help/>
-      <shortcuts.Sheet commands={commands}/>
-    </Leaflet>
-  }
-}
-
-// A dialog scrolls to whatever has the focus, which is otherwise its first control.
-view Leaflet(title: Str, opens_at_title: Bool = true, children: view(), buttons: view(), on.close) {
-  <dialog.Dialog aria-label={title} on.close={on.close()} on.mount={listen_in_leaflet()}>
-    <h2 tabindex={if opens_at_title { -1 } else { none }} autofocus={opens_at_title}>
-      {title}
-    </h2>
-    children()
-    <footer>
-      buttons()<button class="primary" on.click={on.close()}>"Back to the garden"</button>
-    </footer>
-  </dialog.Dialog>
+  <OpenLeaflet on.key={press_in_leaflet(value)}>
+    view list_of_keys() { <shortcuts.Sheet commands={commands}/> }
+  </OpenLeaflet>
 }
 
 view Tool(label: Str, children: view(), ...button) {
