@@ -91,17 +91,17 @@ pub fn Kitchen.change_menu(edit self, menu: Menu, edit banquet: Banquet) {
   claim identical(banquet.diets, old banquet.diets)
 
   @menu = menu
-  @clear_own_dishes(edit banquet)
+  @take_away_own_dishes(edit banquet)
 }
 
-fn Kitchen.clear_own_dishes(self, edit banquet: Banquet) {
+fn Kitchen.take_away_own_dishes(self, edit banquet: Banquet) {
   claim every dish in banquet.dishes { not @owns(dish.id) and (old banquet.dishes).has(dish) }
 
   for served in @dishes {
     // If any has gone then the garden isn't full, so the next one served won't push another out.
     invariant banquet.dishes == old banquet.dishes or banquet.dishes.size < old banquet.dishes.size
 
-    if served is some(id) { banquet.clear(id) }
+    if served is some(id) { banquet.take_away(id) }
   }
 }
 
@@ -138,7 +138,7 @@ pub fn Kitchen.step(edit self, edit banquet: Banquet, seconds: F32) {
   if @until_whim <= 0 {
     @whim = (@whim + 1) % whims.size
     @until_whim = whims[@whim].seconds
-    @clear_own_dishes(edit banquet)
+    @take_away_own_dishes(edit banquet)
   }
 
   @until_dish -= seconds
@@ -154,7 +154,7 @@ fn Kitchen.replace_a_dish(edit self, edit banquet: Banquet) {
   pair = @serving() else return
   mixture = if place % 2 == 0 { pair.0 } else { pair.1 }
   at = @somewhere_near(place)
-  @dishes[place] = banquet.serve(mixture, layout.spot_for_dish(at), spared: @dish_ids())
+  @dishes[place] = banquet.serve(mixture, layout.spot_for_dish(at), kitchen_ids: @dish_ids())
 }
 
 // A lawn's two places are at its opposite ends.

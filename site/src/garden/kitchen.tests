@@ -7,7 +7,7 @@ fn work(edit kitchen: Kitchen, edit banquet: Banquet) {
 test "the kitchen keeps two dishes on each lawn, and replaces one that goes" {
   var kitchen = Kitchen(:pure, 1), banquet = Banquet()
   work(edit kitchen, edit banquet)
-  banquet.clear(banquet.dishes[3].id)
+  banquet.take_away(banquet.dishes[3].id)
   work(edit kitchen, edit banquet)
   for lawn in 0..lawn_count {
     on_lawn = banquet.dishes.filter(

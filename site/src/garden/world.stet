@@ -40,7 +40,9 @@ pub type World {
   // Every dish stands on the grass, whoever served it or moved it.
   claim every dish in @banquet.dishes { grass.has_room_at(dish.at) }
   // So will any that Undo puts back, and it will still be the player's.
-  claim every dish in @banquet.swept { grass.has_room_at(dish.at) and not @kitchen.owns(dish.id) }
+  claim every dish in @banquet.undoable {
+    grass.has_room_at(dish.at) and not @kitchen.owns(dish.id)
+  }
 
 // A garden with only eggs in it.
 pub fn World.new(menu: Menu, seed: Int = 1) -> World {
@@ -73,7 +75,7 @@ pub fn World.run(edit self, seconds: F32) {
   claim every place, earlier in old @arrivals { @arrivals[place] == earlier }
 
   // Undo has no time limit, and gains no dish that's eaten up or that the kitchen clears.
-  claim @banquet.swept == old @banquet.swept
+  claim @banquet.undoable == old @banquet.undoable
 
   steps = (seconds / longest_step).ceil().to_int_clamped()
   for _ in 0..steps { @step(seconds / F32(steps)) }
@@ -87,7 +89,7 @@ pub fn World.age_of_dish(self, id: Int) -> F32 { @dish_ages.get(id) else 0 }
 fn World.step(edit self, seconds: F32) {
   claim @arrivals.size - old @arrivals.size == @departures() - old @departures()
   claim every place, earlier in old @arrivals { @arrivals[place] == earlier }
-  claim @banquet.swept == old @banquet.swept
+  claim @banquet.undoable == old @banquet.undoable
 
   @time += seconds
   @kitchen.step(edit @banquet, seconds)
@@ -157,13 +159,13 @@ pub fn World.serve(edit self, mixture: Mixture, at: Vec2) {
   claim @banquet.dishes == before.filter(dish => not @kitchen.lets_go(dish, before)) + [served]
   claim @banquet.dishes.size == min(before.size + 1, 40)
   claim identical(@kitchen, old @kitchen) and not @kitchen.owns(served.id)
-  claim @banquet.swept == old @banquet.swept
+  claim @banquet.undoable == old @banquet.undoable
 
-  _ = @banquet.serve(mixture, layout.spot_for_dish(at), spared: @kitchen.dish_ids())
+  _ = @banquet.serve(mixture, layout.spot_for_dish(at), kitchen_ids: @kitchen.dish_ids())
 }
 
 pub fn World.change_menu(edit self, menu: Menu) {
-  claim @kitchen.menu == menu and @banquet.swept == old @banquet.swept
+  claim @kitchen.menu == menu and @banquet.undoable == old @banquet.undoable
   claim every dish in old @banquet.dishes {
     @banquet.dishes.has(dish) != (old @kitchen).owns(dish.id)
   }
@@ -173,14 +175,14 @@ pub fn World.change_menu(edit self, menu: Menu) {
 
 pub fn World.move_dish(edit self, id: Int, to: Vec2) {
   claim @banquet.dishes == banquet.after_moving(id, layout.spot_for_dish(to), old @banquet.dishes)
-  claim identical(@kitchen, old @kitchen) and @banquet.swept == old @banquet.swept
+  claim identical(@kitchen, old @kitchen) and @banquet.undoable == old @banquet.undoable
 
   @banquet.move(id, layout.spot_for_dish(to))
 }
 
 pub fn World.toggle_cover(edit self, id: Int) {
   claim @banquet.dishes == banquet.after_toggling(id, old @banquet.dishes)
-  claim identical(@kitchen, old @kitchen) and @banquet.swept == old @banquet.swept
+  claim identical(@kitchen, old @kitchen) and @banquet.undoable == old @banquet.undoable
 
   @banquet.toggle_cover(id)
 }
@@ -189,23 +191,23 @@ pub fn World.clear_dishes(edit self) {
   spec players = (old @banquet.dishes).filter(dish => not (old @kitchen).owns(dish.id))
 
   claim @banquet.dishes.is_empty() and identical(@banquet.diets, old @banquet.diets)
-  claim @banquet.swept == (if players.is_empty() { old @banquet.swept } else { players })
+  claim @banquet.undoable == (if players.is_empty() { old @banquet.undoable } else { players })
 
-  @banquet.sweep(forgotten: @kitchen.dish_ids())
+  @banquet.clear_dishes(kitchen_ids: @kitchen.dish_ids())
 }
 
 // Returns how many of the player's dishes there was no room for.
 pub fn World.undo_clear(edit self) -> Int {
   spec before = old @banquet
 
-  claim result == max(before.swept.size + before.dishes.size - 40, 0)
-  claim @banquet.dishes == before.swept[result..] + before.dishes
-  claim @banquet.swept == (if before.dishes.size == 40 { before.swept } else { [] })
+  claim result == max(before.undoable.size + before.dishes.size - 40, 0)
+  claim @banquet.dishes == before.undoable[result..] + before.dishes
+  claim @banquet.undoable == (if before.dishes.size == 40 { before.undoable } else { [] })
 
   // No dish is given back twice: it's never in the garden twice over, or both there and to come.
   claim every dish in @banquet.dishes {
     @banquet.dishes.count(other => other.id == dish.id) == 1
-      and every other in @banquet.swept { other.id != dish.id }
+      and every other in @banquet.undoable { other.id != dish.id }
   }
 
   // It turns no time back, for the griffins, the palace or the kitchen, and serves nothing.
@@ -213,7 +215,7 @@ pub fn World.undo_clear(edit self) -> Int {
   claim identical(@banquet.diets, before.diets)
   claim @banquet.served == before.served and @banquet.flown == before.flown
 
-  @banquet.put_back()
+  @banquet.undo_clear()
 }
 
 const touch_radius: F32 = 4

@@ -173,7 +173,7 @@ test "whatever the player does, Undo puts back what the last Clear took of their
     }
 
     _ = world.undo_clear()
-    expect world.banquet.dishes == expected and world.banquet.swept == taken
+    expect world.banquet.dishes == expected and world.banquet.undoable == taken
   }
 }
 
@@ -219,7 +219,7 @@ test "dishes that come back are the player's, and leave the kitchen's new ones a
   expect kitchens.size == 8 and world.undo_clear() == 0 and world.banquet.dishes == pies + kitchens
 
   world.change_menu(:closed)
-  expect world.banquet.dishes == pies and world.banquet.swept.is_empty()
+  expect world.banquet.dishes == pies and world.banquet.undoable.is_empty()
 }
 
 test "Undo isn't for a dish that was eaten up, pushed out or taken off the menu" {
@@ -231,7 +231,7 @@ test "Undo isn't for a dish that was eaten up, pushed out or taken off the menu"
   world.run(4)
   serve_covered_pies(edit world, 33)
   world.change_menu(:closed)
-  expect world.banquet.dishes.size == 32 and world.banquet.swept.is_empty()
+  expect world.banquet.dishes.size == 32 and world.banquet.undoable.is_empty()
 }
 
 test "if they don't all fit, the newest come back, and the rest stay cleared away" {

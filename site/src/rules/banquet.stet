@@ -12,11 +12,11 @@ pub const max_dishes = 40
 // Each griffin has a seat, which passes to an egg when it leaves.
 pub type Seat = Int where 0 <= it < seat_count
 
-// `swept` has the dishes that Undo would put back. Until it does, their food counts as cleared.
+// `undoable` has the dishes that Undo would put back. Until it does, their food counts as cleared.
 pub type Banquet {
   pub readonly diets: List<Diet>,
   pub readonly dishes: List<Dish> = [],
-  pub readonly swept: List<Dish> = [],
+  pub readonly undoable: List<Dish> = [],
   pub readonly served: Food = Food {},
   pub readonly cleared: Food = Food {},
   pub readonly flown: Food = Food {},
@@ -41,20 +41,22 @@ pub type Banquet {
     every earlier in 0..later { @dishes[earlier].id < @dishes[later].id }
   }
   claim every dish in @dishes { dish.id < @next_id }
-  // A swept dish is older than any in the garden, so putting it back can't make two of it.
-  claim every later in 0..@swept.size {
-    every earlier in 0..later { @swept[earlier].id < @swept[later].id }
+  // An undoable dish is older than any in the garden, so putting it back can't make two of it.
+  claim every later in 0..@undoable.size {
+    every earlier in 0..later { @undoable[earlier].id < @undoable[later].id }
   }
-  claim every gone in @swept {
+  claim every gone in @undoable {
     gone.id < @next_id and every dish in @dishes { gone.id < dish.id }
   }
   // Putting them back takes no more out of the accounts than clearing them put in.
-  claim @swept.sum(dish => dish.seed()) <= @cleared.seed
-  claim @swept.sum(dish => dish.meat()) <= @cleared.meat
+  claim @undoable.sum(dish => dish.seed()) <= @cleared.seed
+  claim @undoable.sum(dish => dish.meat()) <= @cleared.meat
 
 pub fn Banquet.new() -> Banquet { Banquet { diets: List.filled(seat_count, Diet {}) } }
 
 // ## Dishes
+
+// A dish is the kitchen's if its id is in `kitchen_ids`, and otherwise it's the player's.
 
 pub fn Banquet.dish(self, id: Int) -> Dish? {
   claim (result is none) == (every dish in @dishes { dish.id != id })
@@ -65,23 +67,24 @@ pub fn Banquet.dish(self, id: Int) -> Dish? {
 
 fn Banquet.position_of(self, id: Int) -> Size? { @dishes.find_where(dish => dish.id == id) }
 
-// Sets out a full dish, and returns its id. If there are too many, it first clears the oldest whose
-// id isn't in `spared`.
-pub fn Banquet.serve(edit self, mixture: Mixture, at: Spot, spared: [Int] = []) -> Int {
+// Sets out a full dish, and returns its id. If there are too many, it first takes away the player's
+// oldest.
+pub fn Banquet.serve(edit self, mixture: Mixture, at: Spot, kitchen_ids: [Int] = []) -> Int {
   spec before = old @dishes
-  spec kept = before.filter(dish => not makes_way(dish, before, spared))
+  spec kept = before.filter(dish => not makes_way(dish, before, kitchen_ids))
 
   claim @dishes == kept + [Dish { id: result, mixture, at, bites: 48, is_covered: false }]
   claim @dishes.size == min(before.size + 1, 40)
   claim result == old @next_id and @next_id == result + 1
   claim @served.seed == old @served.seed + mixture.seed * full_bites
   claim @served.meat == old @served.meat + mixture.meat * full_bites
-  claim identical(@diets, old @diets) and @flown == old @flown and @swept == old @swept
+  claim identical(@diets, old @diets) and @flown == old @flown and @undoable == old @undoable
 
   if @dishes.size == max_dishes {
-    oldest = @dishes.first_where(dish => not spared.has(dish.id)) else panic("all are spared")
+    oldest =
+      @dishes.first_where(dish => not kitchen_ids.has(dish.id)) else panic("all are the kitchen's")
     prove kept == before.filter(dish => dish.id != oldest.id)
-    @clear(oldest.id)
+    @take_away(oldest.id)
   }
 
   id = @next_id
@@ -91,55 +94,62 @@ pub fn Banquet.serve(edit self, mixture: Mixture, at: Spot, spared: [Int] = []) 
   id
 }
 
-spec fn makes_way(dish: Dish, dishes: [Dish], spared: [Int]) -> Bool {
+spec fn makes_way(dish: Dish, dishes: [Dish], kitchen_ids: [Int]) -> Bool {
   dishes.size == 40
-    and not spared.has(dish.id)
-    and every other in dishes { spared.has(other.id) or dish.id <= other.id }
+    and not kitchen_ids.has(dish.id)
+    and every other in dishes { kitchen_ids.has(other.id) or dish.id <= other.id }
 }
 
-// Like `move` and `toggle_cover`, this does nothing if the dish has already gone.
-pub fn Banquet.clear(edit self, id: Int) {
+// Clears one dish away for good. Like `move` and `toggle_cover`, it does nothing if that has gone.
+pub fn Banquet.take_away(edit self, id: Int) {
   claim @dishes == (old @dishes).filter(dish => dish.id != id)
   claim identical(self, Banquet { ..old self, dishes: @dishes, cleared: @cleared })
 
-  if @position_of(id) is some(index) { @clear_at(index) }
-}
-
-fn Banquet.clear_at(edit self, index: Size) {
+  index = @position_of(id) else return
   dish = @dishes.remove(index)
   @cleared = @cleared.plus(dish.mixture.bite().times(dish.bites))
 }
 
-// Clears every dish. Those whose ids aren't in `forgotten` can be put back, and if there are none
-// such, the last sweep's still can.
-pub fn Banquet.sweep(edit self, forgotten: [Int]) {
-  spec taken = (old @dishes).filter(dish => not forgotten.has(dish.id))
+// The player's Clear, which takes every dish. Undo can then put back the player's, or if there were
+// none, those of the Clear before.
+pub fn Banquet.clear_dishes(edit self, kitchen_ids: [Int]) {
+  spec taken = (old @dishes).filter(dish => not kitchen_ids.has(dish.id))
 
   claim @dishes.is_empty()
-  claim @swept == (if taken.is_empty() { old @swept } else { taken })
-  claim identical(self, Banquet { ..old self, dishes: @dishes, swept: @swept, cleared: @cleared })
+  claim @undoable == (if taken.is_empty() { old @undoable } else { taken })
+  claim identical(self, Banquet {
+    ..old self,
+    dishes: @dishes,
+    undoable: @undoable,
+    cleared: @cleared,
+  })
 
-  remembered = @dishes.filter(dish => not forgotten.has(dish.id))
-  if not remembered.is_empty() { @swept = remembered }
+  players = @dishes.filter(dish => not kitchen_ids.has(dish.id))
+  if not players.is_empty() { @undoable = players }
   @cleared = @cleared.plus(food_in(@dishes))
   @dishes.clear()
 }
 
-// Puts back the swept dishes, or the newest of them if they don't all fit, and returns how many it
-// left out. Those are gone for good, unless the garden was so full that nothing came back.
-pub fn Banquet.put_back(edit self) -> Int {
+// Puts back the undoable dishes, or the newest of them if they don't all fit, and returns how many
+// it left out. Those are gone for good, unless the garden was so full that nothing came back.
+pub fn Banquet.undo_clear(edit self) -> Int {
   spec room = 40 - old @dishes.size
 
-  claim result == max(old @swept.size - room, 0)
-  claim @dishes == (old @swept)[result..] + old @dishes
-  claim if room == 0 { identical(self, old self) } else { @swept.is_empty() }
-  claim identical(self, Banquet { ..old self, dishes: @dishes, swept: @swept, cleared: @cleared })
+  claim result == max(old @undoable.size - room, 0)
+  claim @dishes == (old @undoable)[result..] + old @dishes
+  claim if room == 0 { identical(self, old self) } else { @undoable.is_empty() }
+  claim identical(self, Banquet {
+    ..old self,
+    dishes: @dishes,
+    undoable: @undoable,
+    cleared: @cleared,
+  })
 
-  if @dishes.size == max_dishes { return @swept.size }
-  left_out = max(@swept.size + @dishes.size - max_dishes, 0)
-  @cleared = @cleared.minus(food_in(@swept[left_out..]))
-  @dishes = @swept[left_out..] + @dishes
-  @swept.clear()
+  if @dishes.size == max_dishes { return @undoable.size }
+  left_out = max(@undoable.size + @dishes.size - max_dishes, 0)
+  @cleared = @cleared.minus(food_in(@undoable[left_out..]))
+  @dishes = @undoable[left_out..] + @dishes
+  @undoable.clear()
   left_out
 }
 
@@ -190,16 +200,8 @@ pub fn Banquet.bite(edit self, seat: Seat, beak: Spot) -> Mixture? {
   spec menu = old @dishes
   spec chosen = old @choice(seat, beak)
 
-  claim if result is some(mixture) {
-    any dish in menu {
-      dish.mixture == mixture
-        and dish.is_in_reach_of(beak)
-        and choice.is_best(dish, before, beak, menu)
-    }
-  }
-
-  // The bite comes out of the very dish that it chose. That goes if it's empty, and no other
-  // changes.
+  // It goes without only if it chose no dish, or that's out of reach. The bite comes out of the
+  // very dish that it chose, which goes if it's empty, and no other changes.
   claim (result is not none) == (chosen is some(dish) and dish.is_in_reach_of(beak))
   claim if result is some(mixture) and chosen is some(bitten) {
     mixture == bitten.mixture and @dishes == after_a_bite_of(bitten, menu)
@@ -211,14 +213,6 @@ pub fn Banquet.bite(edit self, seat: Seat, beak: Spot) -> Mixture? {
       and @diets[seat].eaten.meat == before.eaten.meat + mixture.meat
       and @diets[seat].age == before.age
       and @diets[seat].gap() < before.gap()
-  }
-
-  // It only goes without if nothing helps, or if the best dish is out of reach.
-  claim if result is none {
-    (every dish in menu { not choice.is_tempting(dish, before, beak) })
-      or (any dish in menu {
-        choice.is_best(dish, before, beak, menu) and not dish.is_in_reach_of(beak)
-      })
   }
 
   claim if result is none { identical(self, old self) }

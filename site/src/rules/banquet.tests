@@ -55,7 +55,7 @@ test "what's cleared and what flies away stay in the accounts" {
   var banquet = with_griffin_aged(1)
   stew = banquet.serve(:stew, here)
   _ = banquet.bite(0, here)
-  banquet.clear(stew)
+  banquet.take_away(stew)
   banquet.release(0)
   expect banquet.served == Food { seed: 96, meat: 192 }
   expect banquet.cleared == Food { seed: 94, meat: 188 }
@@ -84,10 +84,10 @@ test "a covered dish stays hidden when it's moved" {
 test "the id of a dish that has gone doesn't reach the one that's served next" {
   var banquet = Banquet()
   gone = banquet.serve(:stew, here)
-  banquet.clear(gone)
+  banquet.take_away(gone)
   pie = banquet.serve(:pie, here)
   banquet.move(gone, Spot { x: 300, y: 0 })
   banquet.toggle_cover(gone)
-  banquet.clear(gone)
+  banquet.take_away(gone)
   expect banquet.dishes == [Dish { id: pie, mixture: :pie, at: here }]
 }

@@ -5,7 +5,7 @@ import ../rules/dish { Spot }
 test "each place in the accounts has its own seed and meat" {
   here = Spot { x: 0, y: 0 }
   var banquet = Banquet()
-  banquet.clear(banquet.serve(:seed_cake, here))
+  banquet.take_away(banquet.serve(:seed_cake, here))
   _ = banquet.serve(:stew, here)
   for seat in [0, 1, 1] {
     banquet.grow(seat)

@@ -61,7 +61,7 @@ pub fn move_dish(id: Int, to: Vec2) { @world.move_dish(id, to) }
 pub fn clear_dishes() { @world.clear_dishes() }
 pub fn change_menu(menu: Menu) { @world.change_menu(menu) }
 
-pub live can_undo = not @world.banquet.swept.is_empty()
+pub live can_undo = not @world.banquet.undoable.is_empty()
 
 pub fn undo_clear() {
   left_out = @world.undo_clear()
