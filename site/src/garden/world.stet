@@ -217,21 +217,3 @@ pub fn World.undo_clear(edit self) -> Int {
 
   @banquet.undo_clear()
 }
-
-const touch_radius: F32 = 4
-
-// A tie goes to the newer dish, which is on top.
-pub fn World.dish_near(self, at: Vec2) -> Int? {
-  spot = layout.to_spot(at)
-  nearest = try @banquet.dishes.min_by(dish => (dish.at.distance_squared(spot), -dish.id))
-  if (layout.from_spot(nearest.at) - at).length() < touch_radius { nearest.id } else { none }
-}
-
-pub fn World.griffin_near(self, at: Vec2) -> Seat? {
-  // A touch is aimed at the body, which is above the feet.
-  below = at + vec2(0, 2.5)
-  nearest = try @griffins.min_by(
-    griffin => layout.to_spot(griffin.flight.feet()).distance_squared(layout.to_spot(below))
-  )
-  if (nearest.flight.feet() - below).length() < touch_radius { nearest.seat } else { none }
-}

@@ -56,18 +56,6 @@ test "whatever the player does, dishes stay on the lawns and griffins stay near"
   }
 }
 
-test "a near miss picks the nearer of two dishes, and a wide one picks neither" {
-  world = world_with([(:millet, vec2(30, 35)), (:venison, vec2(33, 35))])
-  ids = world.banquet.dishes.map(dish => dish.id)
-  expect world.dish_near(vec2(31, 35)) == ids[0] and world.dish_near(vec2(32, 35)) == ids[1]
-  expect world.dish_near(vec2(38, 35)) is none
-}
-
-test "a near miss of two dishes in one place picks the one on top" {
-  world = world_with([(:millet, vec2(30, 35)), (:venison, vec2(30, 35))])
-  expect world.dish_near(vec2(30, 32)) == world.banquet.dishes[1].id
-}
-
 // ## A full garden
 
 // Nothing can bite it before it's covered, since no time passes.

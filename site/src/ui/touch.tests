@@ -1,9 +1,8 @@
-import shading { vec2 }
 import ../art/bowls { Bowl }
 import ../art/light { Light }
 import ../art/scene
 import ../garden/kitchen { Menu }
-import ../garden/layout
+import ../garden/raising { world_with }
 import ../rules/dish { Dish }
 import ../rules/food { Mixture }
 import ../rules/growth { Stage }
@@ -54,6 +53,18 @@ test "a touch on any part of a dish that shows is aimed at that dish" (pile: Pil
     seen = dish_seen(world, at) else continue
     expect target_at(world, at) == :dish(seen.id)
   }
+}
+
+test "a near miss picks the nearer of two dishes, and a wide one picks neither" {
+  world = world_with([(:millet, vec2(30, 35)), (:venison, vec2(33, 35))])
+  ids = world.banquet.dishes.map(dish => dish.id)
+  expect dish_near(world, vec2(31, 35)) == ids[0] and dish_near(world, vec2(32, 35)) == ids[1]
+  expect dish_near(world, vec2(38, 35)) is none
+}
+
+test "a near miss of two dishes in one place picks the one on top" {
+  world = world_with([(:millet, vec2(30, 35)), (:venison, vec2(30, 35))])
+  expect dish_near(world, vec2(30, 32)) == world.banquet.dishes[1].id
 }
 
 test "a touch that's well clear of every griffin and dish is aimed at the ground" (
