@@ -72,7 +72,7 @@ spec fn World.departures(self) -> Int { @griffins.sum(griffin => griffin.generat
 pub fn World.run(edit self, seconds: F32) {
   // As many griffins reach the palace as have left the garden, and they queue behind the others.
   claim @arrivals.size - old @arrivals.size == @departures() - old @departures()
-  claim every place, earlier in old @arrivals { @arrivals[place] == earlier }
+  claim every place, earlier in old @arrivals { identical(@arrivals[place], earlier) }
 
   // Undo has no time limit, and gains no dish that's eaten up or that the kitchen clears.
   claim @banquet.undoable == old @banquet.undoable
@@ -88,7 +88,7 @@ pub fn World.age_of_dish(self, id: Int) -> F32 { @dish_ages.get(id) else 0 }
 
 fn World.step(edit self, seconds: F32) {
   claim @arrivals.size - old @arrivals.size == @departures() - old @departures()
-  claim every place, earlier in old @arrivals { @arrivals[place] == earlier }
+  claim every place, earlier in old @arrivals { identical(@arrivals[place], earlier) }
   claim @banquet.undoable == old @banquet.undoable
 
   @time += seconds
@@ -107,7 +107,7 @@ fn World.replace_with_egg(edit self, seat: Seat) {
   spec leaver = (old @griffins[seat]).as_adult(old @banquet.diets[seat].eaten)
 
   // What reaches the palace is the griffin that left, and not the egg that follows it.
-  claim @arrivals == old @arrivals + [Arrival { adult: leaver, time: @time }]
+  claim identical(@arrivals, old @arrivals + [Arrival { adult: leaver, time: @time }])
   claim leaver.diet() == old @banquet.diets[seat] and leaver.bands.size == 4
   claim @departures() == old @departures() + 1
   claim identical(@banquet.dishes, old @banquet.dishes)
