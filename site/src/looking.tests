@@ -122,6 +122,17 @@ pub fn has_red_over_the_dome(tab: BrowserTab) -> Bool {
   List.filled_by(40, k => hue_at(tab, vec2(F32(k) * 0.2 - 4, -68))).has(:red)
 }
 
+// This looks for most of a second.
+pub fn has_fireworks(tab: BrowserTab) -> Bool {
+  tab.set_frame_rate(10)
+  for _ in 0..4 {
+    redraw(tab)
+    if has_red_over_the_dome(tab) { return true }
+  }
+
+  false
+}
+
 pub fn point_at(tab: BrowserTab, at: Vec2) {
   (x, y) = pixel_of(tab, at)
   tab.point_at(garden(), x, y)

@@ -3,7 +3,7 @@ import test_tabs { BrowserTab, css, open_blank_tab, open_tab, wait }
 import ../garden/adult { Adult }
 import ../garden/presenting { commissioned, court_after, noble, starved }
 import ../garden/world { World }
-import ../looking { has_red_over_the_dome, open_undrawn_garden, redraw }
+import ../looking { has_fireworks, open_undrawn_garden }
 import ../reading {
   counting_down, eighteen, entries_in, first_wish, numbers_in_book, read_book, saved_after,
   standing_in,
@@ -436,17 +436,6 @@ test "whatever was refused, each griffin is entered once, unless the player has 
 }
 
 // ## Which tab celebrates
-
-// This looks for most of a second.
-fn has_fireworks(tab: BrowserTab) -> Bool {
-  tab.set_frame_rate(10)
-  for _ in 0..4 {
-    redraw(tab)
-    if has_red_over_the_dome(tab) { return true }
-  }
-
-  false
-}
 
 test "a wish that's granted as unsaved entries go in is celebrated there" {
   set_time_limit(10m)
